@@ -1,0 +1,240 @@
+// The rules of a game. Both sides act only through `play`, `sail` and `end_turn`.
+import arrays
+import random
+import ./cards { Cards, Slot }
+import ./chart { Pier, Square }
+import ./fleet { Boat, BoatId, Lane, Side, boat_count }
+import ./sailing { Passage }
+import ./wind { Card, Tide }
+
+pub const rounds = 16
+const turns = 2 * rounds
+
+pub type Game {
+  pub readonly boats: [Boat; boat_count],
+  // Every card so far, with the latest last.
+  pub readonly played: List<Card> = [],
+  // How many turns are over.
+  pub readonly turn: Size = 0,
+  // Which of the mover's cards is blowing, once they've played one.
+  pub readonly slot: Slot? = none,
+  scores: [Size; 2] = [0, 0],
+  cards: [Cards; 2],
+  lanes: [Lane; 6],
+}
+  // Two boats never share a square.
+  claim every a in 0..boat_count {
+    every b in 0..a { @boats[a].square != @boats[b].square }
+  }
+  // No cargo stays aboard at its pier, where it could be paid for again.
+  claim every boat in @boats { not fleet.is_berth(boat.square, boat.bound_for) }
+  // Each turn has exactly one card, and there's none after the last turn.
+  claim @played.size == @turn + (if @slot is none { 0 } else { 1 }) and @played.size <= turns
+
+pub table Refusal | message: Str {
+  game_over       | "The game is over."
+  card_played     | "A card has already been played."
+  no_card         | "Pick a wind card first."
+  not_yours       | "That boat isn't yours."
+  has_sailed      | "That boat has already sailed this turn."
+  stranded        | "That boat is stranded, and misses this turn."
+  aground         | "That boat is aground. Another card might float it."
+  too_shallow     | "There isn't enough water there."
+  occupied        | "Another boat is there."
+  out_of_reach    | "That square is out of reach in this wind."
+}
+
+pub fn Game.new(seed: u64) -> Game {
+  var rng = random.new(seed)
+  cards = [Cards.deal(edit rng), Cards.deal(edit rng)]
+  (a, b, c) = (rng.below(3), rng.below(3), rng.below(3))
+  Game { boats: fleet.starting_boats([a, b, c]), cards, lanes: [c, a, b, c, a, b] }
+}
+
+pub fn Game.is_over(self) -> Bool { @turn == turns }
+
+pub fn Game.mover(self) -> Side {
+  if @turn % 2 == 0 { :player } else { :master }
+}
+
+pub fn Game.round(self) -> Int { min(@turn / 2 + 1, rounds) }
+pub fn Game.score(self, side: Side) -> Size { @scores[Int(side)] }
+pub fn Game.hand(self, side: Side) -> [Card; cards.hand_size] { @cards[Int(side)].hand }
+pub fn Game.wind(self) -> Card? { @played.get(@turn) }
+pub fn Game.tide(self) -> Tide { Tide.after(@played) }
+
+pub fn Game.depth(self, square: Square) -> Int {
+  claim result == wind.depth_by_rule(@played, square) by {
+    wind.depths_follow_the_rule(@played, square)
+  }
+
+  @tide().depth(square)
+}
+
+pub fn Game.is_afloat(self, id: BoatId) -> Bool {
+  @depth(@boats[id].square) >= @boats[id].kind.draft
+}
+
+// Returns where the cargo that's waiting on a pier has to go.
+pub fn Game.waiting_cargo(self, pier: Pier) -> Pier { fleet.destination(pier, @lanes[Int(pier)]) }
+
+// Begins the turn with a card from the mover's hand. A gale strands each boat that it grounds.
+pub fn Game.play(edit self, slot: Slot) {
+  claim succeeds == (not (old self).is_over() and old @slot is none)
+  claim if fails { identical(self, old self) }
+  claim if succeeds {
+    @slot == slot and @played == old @played + [(old self).hand(@mover())[slot]]
+  }
+
+  claim @turn == old @turn and @scores == old @scores
+  claim every id: BoatId {
+    @boats[id] == Boat { ..old @boats[id], stranded_turns: @boats[id].stranded_turns }
+  }
+
+  if @is_over() { fail Refusal.game_over }
+  if @slot is not none { fail Refusal.card_played }
+
+  card = @hand(@mover())[slot]
+  before = @tide()
+  @played.push(card)
+  @slot = slot
+  if card.strength is :gale {
+    after = Tide.after(@played)
+    @boats = arrays.map(@boats, boat => after_gale(boat, before, after))
+  }
+}
+
+fn after_gale(boat: Boat, before: Tide, after: Tide) -> Boat {
+  is_grounded = after.depth(boat.square) < boat.kind.draft <= before.depth(boat.square)
+  if is_grounded { Boat { ..boat, stranded_turns: fleet.stranding_turns } } else { boat }
+}
+
+// Returns why this boat can't sail at all just now, or none if it can.
+pub fn Game.hindrance(self, id: BoatId) -> Refusal? {
+  boat = @boats[id]
+  if @slot is none { return :no_card }
+  if boat.side != @mover() { return :not_yours }
+  if boat.has_sailed { return :has_sailed }
+  if boat.stranded_turns > 0 { return :stranded }
+  if not @is_afloat(id) { return :aground }
+  none
+}
+
+// Returns the conditions that this boat sails in, or none if it can't sail.
+pub fn Game.passage(self, id: BoatId) -> Passage? {
+  claim (result is not none) == @is_ready(@boats[id])
+  claim if result is some(passage) { @is_sailing_in(@boats[id], passage) }
+
+  if @hindrance(id) is not none { return none }
+  boat = @boats[id]
+  card = @played[@turn]
+  Passage {
+    start: boat.square,
+    draft: boat.kind.draft,
+    range: boat.kind.speed + card.strength.force,
+    wind: card.direction,
+    tide: @tide(),
+    other_boats: @boats.map(other => other.square).filter(square => square != boat.square),
+  }
+}
+
+spec fn Game.is_ready(self, boat: Boat) -> Bool {
+  @slot is not none
+    and boat.side == @mover()
+    and not boat.has_sailed
+    and boat.stranded_turns == 0
+    and wind.depth_by_rule(@played, boat.square) >= boat.kind.draft
+}
+
+// Says that a passage has this boat, the latest card, the present depths and every other boat.
+spec fn Game.is_sailing_in(self, boat: Boat, passage: Passage) -> Bool {
+  card = @played.last() else return false
+  passage.start == boat.square
+    and passage.draft == boat.kind.draft
+    and passage.wind == card.direction
+    and passage.range == boat.kind.speed + card.strength.force
+    and passage.tide == Tide.after(@played)
+    and every square: Square {
+      passage.other_boats.has(square)
+        == (square != boat.square and @boats.any(other => other.square == square))
+    }
+}
+
+pub spec fn Game.may_sail(self, id: BoatId, to: Square) -> Bool {
+  @passage(id) is some(passage) and sailing.can_reach(passage, to, passage.range)
+}
+
+pub fn Game.destinations(self, id: BoatId) -> List<Square> {
+  claim every square: Square { result.has(square) == @may_sail(id, square) }
+
+  passage = @passage(id) else return []
+  passage.destinations()
+}
+
+// Returns why this move isn't allowed, or none if it is.
+pub fn Game.refusal(self, id: BoatId, to: Square) -> Refusal? {
+  claim (result is none) == @may_sail(id, to)
+
+  if @destinations(id).has(to) { return none }
+  if @hindrance(id) is some(reason) { return reason }
+  if @depth(to) < @boats[id].kind.draft { return :too_shallow }
+  if @boats.any(boat => boat.square == to) { :occupied } else { :out_of_reach }
+}
+
+// Moves a boat, which may also stay where it is. At its pier it delivers its cargo, and loads
+// what's waiting there.
+pub fn Game.sail(edit self, id: BoatId, to: Square) {
+  claim succeeds == (old self).may_sail(id, to)
+  claim if fails { identical(self, old self) }
+  claim if succeeds { @boats[id].square == to and @boats[id].has_sailed }
+  claim every other: BoatId {
+    if other != id { @boats[other] == old @boats[other] }
+  }
+
+  claim @played == old @played and @turn == old @turn and @slot == old @slot
+
+  // No boat ends its move on the mud, or sails off it.
+  claim if succeeds { (old self).is_afloat(id) and @is_afloat(id) }
+
+  // Only the boat's owner is paid, and only for a delivery.
+  claim every side: Side {
+    @score(side) - (old self).score(side)
+      == if succeeds and side == @boats[id].side and fleet.is_berth(to, old @boats[id].bound_for) {
+        @boats[id].kind.points
+      } else {
+        0
+      }
+  }
+
+  if @refusal(id, to) is some(reason) { fail reason }
+
+  var boat = Boat { ..@boats[id], square: to, has_sailed: true }
+  pier = boat.bound_for
+  if fleet.is_berth(to, pier) {
+    boat.bound_for = @waiting_cargo(pier)
+    @lanes[Int(pier)] = (@lanes[Int(pier)] + 1) % 3
+    @scores[Int(boat.side)] += boat.kind.points
+  }
+
+  @boats[id] = boat
+}
+
+// Boats that haven't sailed stay where they are.
+pub fn Game.end_turn(edit self) {
+  claim succeeds == (old @slot is not none)
+  claim if fails { identical(self, old self) }
+  claim if succeeds { @turn == old @turn + 1 and @slot is none }
+  claim @played == old @played and @scores == old @scores
+  claim every id: BoatId { @boats[id].square == old @boats[id].square }
+
+  slot = @slot else fail Refusal.no_card
+  side = @mover()
+  @cards[Int(side)].replace(slot)
+  @boats = arrays.map(@boats, boat => if boat.side == side { rested(boat) } else { boat })
+  @slot = none
+  @turn += 1
+}
+
+fn rested(boat: Boat) -> Boat {
+  Boat { ..boat, has_sailed: false, stranded_turns: max(boat.stranded_turns - 1, 0) }
+}

@@ -1,0 +1,129 @@
+import ./chart { square_at }
+import ./wind { Direction, Strength }
+
+const my_skiff = 0
+const my_barge = 2
+const their_cutter = 4
+const their_barge = 5
+
+// Returns the first deal in which each side holds these cards.
+fn dealt(mine: [Card], theirs: [Card]) -> Game {
+  var seed: u64 = 0
+  loop {
+    game = Game.new(seed)
+    holds_mine = mine.all(card => game.hand(:player).has(card))
+    if holds_mine and theirs.all(card => game.hand(:master).has(card)) { return game }
+    seed += 1
+  }
+}
+
+fn card(direction: Direction, strength: Strength) -> Card { Card { direction, strength } }
+
+fn Game.blow(edit self, wanted: Card) {
+  @play(@hand(@mover()).find(wanted) else panic("that card isn't in the hand"))
+}
+
+fn Game.pass_with(edit self, wanted: Card) {
+  @blow(wanted)
+  @end_turn()
+}
+
+test "a turn is one card, then at most one move for each of the mover's boats" {
+  var game = dealt([card(:north, :breeze)], [])
+  expect game.sail(my_skiff, square_at(2, 6)) fails :no_card
+  expect game.end_turn() fails :no_card
+  game.blow(card(:north, :breeze))
+  expect game.play(0) fails :card_played
+  expect game.sail(their_barge, square_at(9, 3)) fails :not_yours
+  game.sail(my_skiff, square_at(2, 6))
+  expect game.sail(my_skiff, square_at(2, 5)) fails :has_sailed
+  game.end_turn()
+  expect game.mover() == :master and game.round() == 1 and game.wind() is none
+}
+
+test "a move that's refused says why" {
+  var game = dealt([card(:north, :breeze)], [])
+  game.blow(card(:north, :breeze))
+  expect game.sail(my_barge, square_at(2, 3)) fails :too_shallow
+  expect game.sail(my_barge, square_at(1, 5)) fails :out_of_reach
+  expect game.sail(my_skiff, square_at(1, 4)) fails :occupied
+}
+
+test "a delivery is paid once, and the boat takes the pier's next cargo" {
+  var game = dealt([card(:east, :wind)], [])
+  game.boats[my_barge] = Boat { ..game.boats[my_barge], square: square_at(7, 4), bound_for: :c }
+  waiting = game.waiting_cargo(:c)
+  game.blow(card(:east, :wind))
+  game.sail(my_barge, square_at(9, 3))
+  expect (game.score(:player), game.score(:master)) == (5, 0)
+  expect game.boats[my_barge].bound_for == waiting and game.waiting_cargo(:c) != waiting
+}
+
+test "another pier doesn't take the cargo" {
+  var game = dealt([card(:east, :wind)], [])
+  game.boats[my_barge] = Boat { ..game.boats[my_barge], square: square_at(7, 4), bound_for: :b }
+  game.blow(card(:east, :wind))
+  game.sail(my_barge, square_at(9, 3))
+  expect game.score(:player) == 0 and game.boats[my_barge].bound_for == :b
+}
+
+test "a gale strands a rival for two turns, even if the water comes back" {
+  var game = dealt([card(:west, :gale)], [card(:east, :gale)])
+  game.boats[their_barge].square = square_at(9, 3)
+  game.pass_with(card(:west, :gale))
+  expect not game.is_afloat(their_barge) and game.boats[their_cutter].stranded_turns == 0
+
+  game.blow(card(:east, :gale))
+  expect game.is_afloat(their_barge) and game.hindrance(their_barge) == :stranded
+  game.end_turn()
+  for left in [1, 0] {
+    game.play(0)
+    game.end_turn()
+    expect game.boats[their_barge].stranded_turns == left
+    game.play(0)
+    expect (game.hindrance(their_barge) == :stranded) == (left > 0)
+    game.end_turn()
+  }
+}
+
+test "a gale strands its owner's boats too" {
+  var game = dealt([card(:east, :gale)], [])
+  game.boats[my_barge].square = square_at(1, 3)
+  game.blow(card(:east, :gale))
+  expect game.hindrance(my_barge) == :stranded
+}
+
+test "a lesser wind only grounds a boat until the water comes back" {
+  var game = dealt([card(:west, :wind)], [card(:east, :wind), card(:north, :breeze)])
+  game.boats[their_barge].square = square_at(10, 3)
+  game.pass_with(card(:west, :wind))
+
+  var left_dry = copy game
+  left_dry.blow(card(:north, :breeze))
+  expect left_dry.hindrance(their_barge) == :aground
+  game.blow(card(:east, :wind))
+  expect game.hindrance(their_barge) is none
+}
+
+test "a gale doesn't strand a boat that was already aground" {
+  var game = dealt([card(:west, :gale)], [])
+  game.boats[their_barge].square = square_at(10, 2)
+  game.blow(card(:west, :gale))
+  expect game.boats[their_barge].stranded_turns == 0
+}
+
+test "any game can be played to its end, which is after sixteen turns each" (seed: u64) {
+  var game = Game.new(seed), rng = random.new(seed), movers = List<Side>()
+  while not game.is_over() {
+    movers.push(game.mover())
+    game.play(rng.below(cards.hand_size))
+    for id in fleet.boats_of(game.mover()) {
+      if rng.choice(game.destinations(id)) is some(to) { game.sail(id, to) }
+    }
+
+    game.end_turn()
+  }
+
+  expect movers.size == 32 and movers.count(side => side == :player) == 16
+  expect game.play(0) fails :game_over
+}
