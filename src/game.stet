@@ -63,6 +63,9 @@ pub fn Game.hand(self, side: Side) -> [Card; cards.hand_size] { @cards[Int(side)
 pub fn Game.wind(self) -> Card? { @played.get(@turn) }
 pub fn Game.tide(self) -> Tide { Tide.after(@played) }
 
+// Returns the tide that there would be if this card were the next.
+pub fn Game.tide_with(self, card: Card) -> Tide { Tide.after(@played + [card]) }
+
 pub fn Game.depth(self, square: Square) -> Int {
   claim result == wind.depth_by_rule(@played, square) by {
     wind.depths_follow_the_rule(@played, square)

@@ -1,0 +1,60 @@
+import random
+import ./chart { square_at }
+import ./wind { Card }
+
+fn follow(edit game: Game, plan: Plan) {
+  game.play(plan.slot)
+  for move in plan.moves { game.sail(move.boat, move.to) }
+  game.end_turn()
+}
+
+// Plays any card, and sails each boat to the square that's nearest its pier as the gull flies.
+fn play_carelessly(edit game: Game, edit rng: random.Rng) {
+  game.play(rng.below(cards.hand_size))
+  for id in fleet.boats_of(game.mover()) {
+    pier = game.boats[id].bound_for.square
+    nearest = game.destinations(id).min_by(square => {
+      (chart.column_of(square) - chart.column_of(pier)).pow(2)
+        + (chart.row_of(square) - chart.row_of(pier)).pow(2)
+    })
+
+    if nearest is some(to) { game.sail(id, to) }
+  }
+
+  game.end_turn()
+}
+
+test "the master's moves are all allowed, and it beats a careless player" {
+  seed = each(0..8)
+  var game = Game.new(u64(seed)), rng = random.new(seed)
+  while not game.is_over() {
+    play_carelessly(edit game, edit rng)
+    follow(edit game, plan_turn(game))
+  }
+
+  expect game.score(:master) > game.score(:player) > 0
+}
+
+test "the master plays a gale that strands a barge" {
+  gale = Card { direction: :east, strength: :gale }
+  breeze = Card { direction: :north, strength: :breeze }
+  var seed: u64 = 0
+  while not (Game.new(seed).hand(:master).has(gale) and Game.new(seed).hand(:player).has(breeze)) {
+    seed += 1
+  }
+
+  var game = Game.new(seed)
+  game.play(game.hand(:player).find(breeze) else panic("it was dealt"))
+  game.sail(2, square_at(1, 3))
+  game.end_turn()
+  follow(edit game, plan_turn(game))
+  expect game.boats[2].stranded_turns == 2
+}
+
+test "every pier can be reached from all the water" {
+  kind = each(Kind.all)
+  pier = each(Pier.all)
+  for square, distance in distances[Int(kind)][Int(pier)] {
+    expect chart.seabed(square) is none or distance < far
+  }
+}
