@@ -16,15 +16,15 @@ pub fn square_at(column: Column, row: Row) -> Square { row * columns + column }
 // A digit is the depth in a calm, # is land and a letter is a pier. The chart looks the same upside
 // down, so neither side has the better water.
 const drawing: [Str; rows] = [
-  "#2A42013B3#",
-  "14453124541",
-  "01344334210",
-  "3421#213443",
-  "F543222345C",
-  "344312#1243",
-  "01243344310",
-  "14542135441",
-  "#3E31024D2#",
+  "#2A32013B2#",
+  "13443123431",
+  "01233333210",
+  "2321#112332",
+  "F532121235C",
+  "233211#1232",
+  "01233333210",
+  "13432134431",
+  "#2E31023D2#",
 ]
 
 fn symbol_at(square: Square) -> u8 { drawing[row_of(square)][column_of(square)] }

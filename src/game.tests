@@ -95,7 +95,7 @@ test "a gale strands its owner's boats too" {
 
 test "a lesser wind only grounds a boat until the water comes back" {
   var game = dealt([card(:west, :wind)], [card(:east, :wind), card(:north, :breeze)])
-  game.boats[their_barge].square = square_at(10, 3)
+  game.boats[their_barge].square = square_at(9, 3)
   game.pass_with(card(:west, :wind))
 
   var left_dry = copy game
@@ -126,4 +126,10 @@ test "any game can be played to its end, which is after sixteen turns each" (see
 
   expect movers.size == 32 and movers.count(side => side == :player) == 16
   expect game.play(0) fails :game_over
+}
+
+test "the first card of a game can't ground a boat" {
+  game = Game.new(0)
+  tide = game.tide_with(card(each(Direction.all), each(Strength.all)))
+  expect game.boats.all(boat => tide.depth(boat.square) >= boat.kind.draft)
 }

@@ -35,8 +35,8 @@ test "a deep boat can't hop over a shoal, or over a boat in the channel" {
   barge = Passage { ..skiff_at(square_at(4, 2), 3, :east), draft: 3 }
   expect barge.destinations().has(square_at(6, 2))
   expect not Passage { ..barge, other_boats: [square_at(5, 2)] }.destinations().has(square_at(6, 2))
-  expect not Passage { ..barge, start: square_at(3, 4), range: 4 }.destinations()
-    .has(square_at(7, 4))
+  expect not Passage { ..barge, start: square_at(2, 4), range: 6 }.destinations()
+    .has(square_at(8, 4))
 }
 
 test "no step leaves one side of the chart for the other" {

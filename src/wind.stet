@@ -47,7 +47,8 @@ fn Tide.lift(self, square: Square) -> Int {
 // Returns the depth of the water, which is 0 on mud, land and piers.
 pub fn Tide.depth(self, square: Square) -> Int {
   seabed = chart.seabed(square) else return 0
-  max(seabed + @lift(square) / parts, 0)
+  lift = @lift(square)
+  max(seabed + (lift + lift.sign() * parts / 2) / parts, 0)
 }
 
 // How far one card raises the water on a square, in twentieths: by its force at the shore that it
@@ -73,11 +74,12 @@ spec fn lift_from(played: [Card], turns_ago: Int, square: Square) -> Int {
   if 1 <= turns_ago <= played.size { lift(played[played.size - turns_ago], square) } else { 0 }
 }
 
-// The rule for depths, as the README gives it. A part of a whole unit of tide is dropped.
+// The rule for depths, as the README gives it. The tide is rounded to the nearest whole
+// unit, and a half goes away from zero, so that ebb and flood are alike.
 pub spec fn depth_by_rule(played: [Card], square: Square) -> Int {
   seabed = chart.seabed(square) else return 0
   tide = lift_from(played, 1, square) + lift_from(played, 2, square) + lift_from(played, 3, square)
-  max(seabed + tide / 20, 0)
+  max(if tide >= 0 { seabed + (tide + 10) / 20 } else { seabed - (10 - tide) / 20 }, 0)
 }
 
 pub proof fn depths_follow_the_rule(played: [Card], square: Square) {

@@ -10,15 +10,15 @@ fn depths_along(played: [Card], row: chart.Row) -> List<Int> {
 }
 
 test "in a calm the depths are the chart's" {
-  expect depths_along([], 1) == [1, 4, 4, 5, 3, 1, 2, 4, 5, 4, 1]
+  expect depths_along([], 1) == [1, 3, 4, 4, 3, 1, 2, 3, 4, 3, 1]
 }
 
 test "a gale piles water on one shore and bares mud on the other" {
-  expect depths_along([east_gale], 1) == [0, 2, 3, 4, 3, 1, 2, 5, 6, 6, 4]
+  expect depths_along([east_gale], 1) == [0, 1, 2, 3, 2, 1, 3, 4, 6, 5, 4]
 }
 
 test "cards add up before the tide is rounded" {
-  expect depths_along([east_gale, north_wind], 1) == [0, 4, 4, 5, 3, 2, 4, 6, 8, 7, 5]
+  expect depths_along([east_gale, north_wind], 1) == [0, 2, 4, 4, 4, 3, 4, 6, 7, 7, 6]
   expect depths_along([east_gale, west_gale], 1) == depths_along([], 1)
 }
 
@@ -30,5 +30,5 @@ test "only the last three cards count" (older: List<Card>) {
 test "land and piers never flood" {
   flood = Tide.after([east_gale, east_gale, east_gale])
   expect flood.depth(square_at(10, 0)) == 0 and flood.depth(chart.Pier.c.square) == 0
-  expect flood.depth(square_at(10, 3)) == 12
+  expect flood.depth(square_at(10, 3)) == 11
 }
