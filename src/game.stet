@@ -30,6 +30,8 @@ pub type Game {
   claim every boat in @boats { not fleet.is_berth(boat.square, boat.bound_for) }
   // Each turn has exactly one card, and there's none after the last turn.
   claim @played.size == @turn + (if @slot is none { 0 } else { 1 }) and @played.size <= turns
+  // The wind that's blowing is the card that the mover picked.
+  claim if @slot is some(slot) { @played.last() == @cards[@turn % 2].hand[slot] }
 
 pub table Refusal | message: Str {
   game_over       | "The game is over."

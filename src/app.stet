@@ -1,0 +1,110 @@
+// The state of the interface, and what the player can do to it.
+//
+// Selecting a card really plays it, on the game that the screen shows. So there's no separate
+// preview that could disagree with the rules, and changing one's mind goes back to an earlier game.
+import ./cards { Slot }
+import ./chart { Square }
+import ./fleet { BoatId }
+import ./game { Game }
+
+pub type App {
+  pub readonly game: Game,
+  // The game before this turn's card.
+  turn_start: Game,
+  // The game before each of the player's moves in this turn.
+  before_moves: List<(Game, BoatId)> = [],
+  pub readonly boat: BoatId,
+  pub readonly cursor: Square,
+  // Why the last key did nothing.
+  pub readonly notice: Text = "",
+}
+
+const own_boats = fleet.boats_of(:player)
+
+pub fn App.new(seed: u64) -> App {
+  game = Game.new(seed)
+  App { game, turn_start: game, boat: own_boats[0], cursor: game.boats[own_boats[0]].square }
+}
+
+pub fn App.is_players_turn(self) -> Bool { not @game.is_over() and @game.mover() is :player }
+
+// Returns the squares that the selected boat can sail to with the selected card.
+pub fn App.highlights(self) -> List<Square> {
+  claim every square: Square { result.has(square) == @game.may_sail(@boat, square) }
+
+  @game.destinations(@boat)
+}
+
+// Returns true if a card is selected and no boat is left to sail.
+pub fn App.has_finished_sailing(self) -> Bool {
+  @game.slot is not none and own_boats.all(id => @game.hindrance(id) is not none)
+}
+
+// Starts the turn again with this card, which takes back any moves.
+pub fn App.select_card(edit self, slot: Slot) {
+  claim if succeeds {
+    @game.slot == slot
+      and @game.played == @turn_start.played + [@turn_start.hand(@turn_start.mover())[slot]]
+  }
+
+  var game = copy @turn_start
+  game.play(slot)
+  @game = game
+  @before_moves.clear()
+  @notice.clear()
+  @skip_hindered_boat()
+}
+
+fn App.select_boat(edit self, id: BoatId) {
+  @boat = id
+  @cursor = @game.boats[id].square
+  @notice.clear()
+}
+
+pub fn App.cycle_boat(edit self, step: Int) {
+  @select_boat(own_boats[(@boat + step).floor_mod(own_boats.size)])
+}
+
+// Moves on to the next boat that can sail, if the selected one can't and there is one.
+fn App.skip_hindered_boat(edit self) {
+  if @game.hindrance(@boat) is none { return }
+  for step in 1..own_boats.size {
+    id = own_boats[(@boat + step) % own_boats.size]
+    if @game.hindrance(id) is none { return @select_boat(id) }
+  }
+}
+
+// The cursor stops at the edge of the chart.
+pub fn App.move_cursor(edit self, dx: Int, dy: Int) {
+  @notice.clear()
+  column = chart.Column.of(chart.column_of(@cursor) + dx) else return
+  row = chart.Row.of(chart.row_of(@cursor) + dy) else return
+  @cursor = chart.square_at(column, row)
+}
+
+// Sails the selected boat to the cursor, or says why it can't.
+pub fn App.sail(edit self) {
+  // The move is made if its square is highlighted, and nothing happens otherwise.
+  claim if (old self).highlights().has(old @cursor) {
+    @game.boats[old @boat].square == old @cursor and @game.boats[old @boat].has_sailed
+  } else {
+    identical(@game, old @game)
+  }
+
+  before = copy @game
+  @game.sail(@boat, @cursor) catch refusal {
+    @notice = refusal.message
+    return
+  }
+
+  @before_moves.push((before, @boat))
+  @notice.clear()
+  @skip_hindered_boat()
+}
+
+// Takes back the last move, or the card if there's no move.
+pub fn App.undo(edit self) {
+  (game, boat) = @before_moves.pop() else (@turn_start, @boat)
+  @game = game
+  @select_boat(boat)
+}
