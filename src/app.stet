@@ -6,6 +6,12 @@ import ./cards { Slot }
 import ./chart { Square }
 import ./fleet { BoatId }
 import ./game { Game }
+import ./master { Move }
+import ./news
+
+// A move of the master's that's being shown. The boat is drawn at `route[at]`, and it only moves in
+// the game when it gets to the end.
+data Voyage { boat: BoatId, route: List<Square>, at: Size = 0 }
 
 pub type App {
   pub readonly game: Game,
@@ -17,6 +23,13 @@ pub type App {
   pub readonly cursor: Square,
   // Why the last key did nothing.
   pub readonly notice: Text = "",
+  // The master's moves that are still to be shown.
+  planned: List<Move> = [],
+  voyage: Voyage? = none,
+  // The squares that the master's boats passed over in its last turn.
+  pub readonly wake: List<Square> = [],
+  // The news of the turns that are over.
+  old_news: List<Text> = [],
 }
 
 const own_boats = fleet.boats_of(:player)
@@ -51,6 +64,7 @@ pub fn App.select_card(edit self, slot: Slot) {
   game.play(slot)
   @game = game
   @before_moves.clear()
+  @wake.clear()
   @notice.clear()
   @skip_hindered_boat()
 }
@@ -108,3 +122,59 @@ pub fn App.undo(edit self) {
   @game = game
   @select_boat(boat)
 }
+
+// Ends the player's turn, or says why it can't end yet.
+pub fn App.end_turn(edit self) {
+  @pass_the_turn() catch refusal { @notice = refusal.message }
+}
+
+fn App.pass_the_turn(edit self) {
+  lines = news.since(@turn_start, @game)
+  @game.end_turn()
+  @old_news.append(lines)
+  @turn_start = @game
+  @before_moves.clear()
+  @select_boat(own_boats[0])
+}
+
+pub fn App.is_masters_turn(self) -> Bool { not @game.is_over() and @game.mover() is :master }
+
+// Shows the next moment of the master's turn: its card, one step of a boat, or the turn's end.
+pub fn App.advance_master(edit self) {
+  require @is_masters_turn()
+
+  @take_masters_step() catch refusal { panic("the master broke a rule: {refusal.message}") }
+}
+
+fn App.take_masters_step(edit self) {
+  if @game.slot is none {
+    plan = master.plan_turn(@game)
+    @game.play(plan.slot)
+    @planned = plan.moves
+  } else if @voyage.take() is some(voyage) {
+    square = voyage.route[voyage.at]
+    if voyage.at + 1 == voyage.route.size { return @game.sail(voyage.boat, square) }
+    @wake.push(square)
+    @voyage = Voyage { ..voyage, at: voyage.at + 1 }
+  } else if not @planned.is_empty() {
+    move = @planned.remove(0)
+    route = @game.route(move.boat, move.to) else panic("the master's move has a route")
+    @voyage = Voyage { boat: move.boat, route }
+  } else {
+    @pass_the_turn()
+  }
+}
+
+pub fn App.finish_masters_turn(edit self) {
+  while @is_masters_turn() { @advance_master() }
+}
+
+pub fn App.is_boat_under_way(self) -> Bool { @voyage is not none }
+
+// Returns where to draw a boat.
+pub fn App.position(self, id: BoatId) -> Square {
+  if @voyage is some(voyage) and voyage.boat == id { return voyage.route[voyage.at] }
+  @game.boats[id].square
+}
+
+pub fn App.log(self) -> List<Text> { @old_news + news.since(@turn_start, @game) }

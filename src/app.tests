@@ -58,3 +58,73 @@ test "the cursor stops at the edges" {
   for _ in 0..20 { app.move_cursor(0, 1) }
   expect app.cursor == chart.square_at(0, 8)
 }
+
+test "a turn can't end without a card" {
+  var app = App.new(seed)
+  app.end_turn()
+  expect app.is_players_turn() and app.notice == "Pick a wind card first."
+}
+
+test "the master's boats go a square at a time, through water that's deep enough" (
+  deal: u64,
+  slot: Slot,
+) {
+  var app = App.new(deal)
+  app.select_card(slot)
+  app.end_turn()
+  while app.is_masters_turn() {
+    before = copy app
+    app.advance_master()
+    for id, boat in app.game.boats {
+      (from, to) = (before.position(id), app.position(id))
+      expect (chart.column_of(to) - chart.column_of(from)).abs() <= 1
+      expect (chart.row_of(to) - chart.row_of(from)).abs() <= 1
+      if from != to {
+        expect app.game.depth(to) >= boat.kind.draft and app.wake.has(from)
+      }
+    }
+  }
+
+  expect app.is_players_turn() and app.game.round() == 2
+}
+
+test "undo doesn't reach back into a turn that's over" {
+  var app = with_card(0)
+  app.sail()
+  app.end_turn()
+  app.finish_masters_turn()
+  game = copy app.game
+  app.undo()
+  expect app.game == game
+}
+
+test "the log has each card and each delivery, and forgets what's taken back" {
+  var app = with_card(1)
+  expect app.log() == ["You play Gale ←←←"]
+  app.undo()
+  expect app.log().is_empty()
+
+  while not app.game.is_over() {
+    app.select_card(0)
+    app.end_turn()
+    app.finish_masters_turn()
+  }
+
+  log = app.log()
+  expect log.count(line => line.contains(" play")) == 32
+  points = fleet.Kind.all.sum(kind => {
+    kind.points * log.count(line => line.starts_with(" Rival {kind.name} +{kind.points} at "))
+  })
+
+  expect points == app.game.score(:master) and points > 0
+}
+
+test "the log tells of a stranding" {
+  var app = with_card(0)
+  app.cycle_boat(2)
+  app.move_cursor(0, -1)
+  app.sail()
+  app.end_turn()
+  app.finish_masters_turn()
+  expect app.log()[..3] == ["You play Wind ↑↑", "Master plays Gale →→→", " Your barge stranded!"]
+}

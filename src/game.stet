@@ -176,6 +176,9 @@ pub fn Game.destinations(self, id: BoatId) -> List<Square> {
   passage.destinations()
 }
 
+// Returns the squares of a cheapest route, or none if the move isn't allowed.
+pub fn Game.route(self, id: BoatId, to: Square) -> List<Square>? { (try @passage(id)).route(to) }
+
 // Returns why this move isn't allowed, or none if it is.
 pub fn Game.refusal(self, id: BoatId, to: Square) -> Refusal? {
   claim (result is none) == @may_sail(id, to)

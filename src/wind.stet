@@ -17,6 +17,10 @@ pub table Strength | force: Int | title: Str {
 
 pub data Card { direction: Direction, strength: Strength }
 
+// A card is shown with an arrow for each unit of its force.
+pub fn Card.arrows(self) -> Text { @direction.arrow.repeat(@strength.force) }
+pub fn Card.title(self) -> Text { "{@strength.title} {@arrows()}" }
+
 // The tide is counted in twentieths, since it changes by a fifth of the wind's force from one
 // column to the next, and by a quarter from one row to the next.
 const parts = 20
