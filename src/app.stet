@@ -169,7 +169,9 @@ pub fn App.finish_masters_turn(edit self) {
   while @is_masters_turn() { @advance_master() }
 }
 
-pub fn App.is_boat_under_way(self) -> Bool { @voyage is not none }
+pub fn App.has_master_set_sail(self) -> Bool {
+  @voyage is not none or @game.boats.any(boat => boat.has_sailed)
+}
 
 // Returns where to draw a boat.
 pub fn App.position(self, id: BoatId) -> Square {

@@ -1,18 +1,26 @@
 // Draws the lagoon. Every mark differs in shape as well as in color, so it works under NO_COLOR.
 import extra/tui { Color, Frame, Style }
+import ./app { App }
 import ./chart { Square }
+import ./fleet { Boat, BoatId, Side }
 
 const cell_width = 5
 const cell_height = 2
 pub const width = chart.columns * cell_width
 pub const height = chart.rows * cell_height
 
-// What one square looks like.
-data Cell { top: Text, bottom: Text, style: Style }
+// What one square looks like. Each line is three columns wide, and `edge` is on both sides of it.
+data Cell { top: Text, bottom: Text, style: Style, edge: Text = " " }
 
 const land_style = Style { color: :rgb(120, 170, 90), background: :rgb(58, 104, 56) }
 const mud_style = Style { color: :rgb(150, 122, 84), background: :rgb(112, 86, 56) }
 const pier_style = Style { color: :rgb(40, 26, 12), background: :rgb(214, 178, 122), bold: true }
+const target_color: Color = :rgb(255, 224, 70)
+
+table side_style(side: Side) -> Style {
+  :player => Style { color: :rgb(16, 24, 40), background: :rgb(244, 244, 236), bold: true }
+  :master => Style { color: :rgb(255, 240, 230), background: :rgb(176, 40, 48), bold: true }
+}
 
 table water_color(depth: Int) -> Color {
   1    => :rgb(62, 142, 150)
@@ -23,33 +31,99 @@ table water_color(depth: Int) -> Color {
   else => :rgb(12, 36, 82)
 }
 
-fn water_cell(depth: Int) -> Cell {
-  if depth == 0 {
-    return Cell { top: "░░░░░", bottom: "░░░░░", style: mud_style }
-  }
-
-  style = Style { color: :rgb(176, 210, 226), background: water_color(depth) }
-  Cell { top: "     ", bottom: "{depth}".pad_start(3).pad_end(cell_width), style }
+table highlight_color(depth: Int) -> Color {
+  1    => :rgb(122, 206, 150)
+  2    => :rgb(100, 192, 142)
+  3    => :rgb(80, 178, 134)
+  else => :rgb(62, 162, 126)
 }
 
-fn ground_cell(square: Square) -> Cell {
+fn ground_cell(app: App, square: Square) -> Cell {
   if chart.pier_at(square) is some(pier) {
-    return Cell { top: "  {pier.letter}  ", bottom: "╥═╥═╥", style: pier_style }
+    is_target = app.is_players_turn() and app.game.boats[app.boat].bound_for == pier
+    return Cell {
+      top: if is_target { "»{pier.letter}«" } else { "═{pier.letter}═" },
+      bottom: "■→{app.game.waiting_cargo(pier).letter}",
+      edge: "║",
+      style: if is_target { Style { ..pier_style, background: target_color } } else { pier_style },
+    }
   }
 
-  depth = chart.seabed(square) else return Cell { top: " ♣ ♣ ", bottom: "♣ ♣ ♣", style: land_style }
-  water_cell(depth)
+  if chart.seabed(square) is none { return Cell { top: "♣ ♣", bottom: " ♣ ", style: land_style } }
+  depth = app.game.depth(square)
+  if depth == 0 {
+    return Cell { top: "░░░", bottom: "░░░", edge: "░", style: mud_style }
+  }
+
+  Cell {
+    top: if app.wake.has(square) { "~~~" } else { "   " },
+    bottom: "{depth}".pad_start(2) + " ",
+    style: Style { color: :rgb(176, 210, 226), background: water_color(depth) },
+  }
 }
 
-fn put_cell(edit frame: Frame, square: Square, cell: Cell) {
-  left = chart.column_of(square) * cell_width
-  top = chart.row_of(square) * cell_height
-  frame.put(left, top, cell.top, cell.style)
-  frame.put(left, top + 1, cell.bottom, cell.style)
+// A destination is marked ★ if it delivers the cargo, and ! if the master could strand the boat
+// there. The route to the cursor has larger dots.
+fn highlighted(cell: Cell, app: App, square: Square, is_on_route: Bool) -> Cell {
+  boat = app.game.boats[app.boat]
+  mark = if fleet.is_berth(square, boat.bound_for) { "★" } else if is_on_route { "●" } else { "·" }
+  warning = if app.game.stranding_threat(boat, square) is none { " " } else { "!" }
+  style = Style { color: :rgb(8, 40, 32), background: highlight_color(app.game.depth(square)) }
+  Cell { ..cell, top: " {mark}{warning}", style }
 }
 
-pub fn draw() -> Frame {
+// A boat's hull has the depth that it needs, and its sail has the pier that it's bound for.
+fn boat_cell(app: App, id: BoatId) -> Cell {
+  boat = app.game.boats[id]
+  sail = if boat.stranded_turns > 0 { "××" } else if app.game.is_afloat(id) { "◢▌" } else { " ×" }
+  is_selected = app.is_players_turn() and id == app.boat
+  style = side_style(boat.side)
+  Cell {
+    top: "{sail}{boat.bound_for.letter}",
+    bottom: hull(boat),
+    style: if is_selected { Style { ..style, background: target_color } } else { style },
+  }
+}
+
+pub fn hull(boat: Boat) -> Text {
+  if boat.side is :player { "\\{boat.kind.draft}/" } else { "<{boat.kind.draft}>" }
+}
+
+fn corner_of(square: Square) -> (Int, Int) {
+  (chart.column_of(square) * cell_width, chart.row_of(square) * cell_height)
+}
+
+fn put_middle(edit frame: Frame, square: Square, cell: Cell) {
+  (left, top) = corner_of(square)
+  frame.put(left + 1, top, cell.top, cell.style)
+  frame.put(left + 1, top + 1, cell.bottom, cell.style)
+}
+
+fn put_edges(edit frame: Frame, square: Square, corners: [Str; 4], style: Style) {
+  (left, top) = corner_of(square)
+  for at, corner in corners {
+    frame.put(left + at % 2 * (cell_width - 1), top + at / 2, corner, style)
+  }
+}
+
+pub fn draw(app: App) -> Frame {
   var frame = Frame.new((width, height))
-  for square in 0..chart.square_count { put_cell(edit frame, square, ground_cell(square)) }
+  highlights = app.highlights()
+  route = app.game.route(app.boat, app.cursor) else []
+  for square in 0..chart.square_count {
+    var cell = ground_cell(app, square)
+    if highlights.has(square) { cell = highlighted(cell, app, square, route.has(square)) }
+    put_middle(edit frame, square, cell)
+    if square == app.cursor and app.is_players_turn() {
+      put_edges(edit frame, square, ["▛", "▜", "▙", "▟"], Style {
+        ..cell.style,
+        color: :rgb(255, 70, 190),
+      })
+    } else {
+      put_edges(edit frame, square, [cell.edge[..]; 4], cell.style)
+    }
+  }
+
+  for id in 0..fleet.boat_count { put_middle(edit frame, app.position(id), boat_cell(app, id)) }
   frame
 }

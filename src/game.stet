@@ -114,6 +114,13 @@ fn after_gale(boat: Boat, before: Tide, after: Tide) -> Boat {
   if is_grounded { Boat { ..boat, stranded_turns: fleet.stranding_turns } } else { boat }
 }
 
+// Returns a gale in the rival's hand that would strand this boat if it stopped on `square`.
+pub fn Game.stranding_threat(self, boat: Boat, square: Square) -> Card? {
+  @hand(boat.side.rival()).first_where(card => {
+    card.strength is :gale and @tide_with(card).depth(square) < boat.kind.draft
+  })
+}
+
 // Returns why this boat can't sail at all just now, or none if it can.
 pub fn Game.hindrance(self, id: BoatId) -> Refusal? {
   boat = @boats[id]

@@ -6,19 +6,28 @@ import io
 import screen_io { ScreenIo }
 import terminal
 import extra/term_ui as ui
+import ./app { App }
 import ./view
 
 // Race the harbor master across a lagoon where the wind makes the tide.
-data Options is cli.Cli {}
+data Options is cli.Cli {
+  seed: u64?,  // deal the same cards as an earlier game with this number
+}
+
+// A fresh game's seed is short, so that it's easy to type again.
+const seed_count = 1_000_000
 
 // How long the program has to finish after a signal such as SIGTERM.
 const time_to_stop = 5s
 
 // Takes over the terminal, runs the view until it ends, and then puts the terminal back.
-fn run_on_screen() -> ui.Ending {
-  var state = false
+fn run_on_screen(edit app: App) -> ui.Ending {
   (ending, received) = terminal.full_screen(time_to_stop, screen => with ScreenIo = screen.io() {
-    ui.run(edit state, (edit _draft, edit provider) => with ui.View = edit provider { view.show() })
+    ui.run(
+      edit app,
+      ui.Options { uses_mouse: false },
+      (edit draft, edit provider) => with ui.View = edit provider { view.show(edit draft) },
+    )
   })
 
   // If a signal stopped the program, it exits by that signal once main has returned.
@@ -27,8 +36,11 @@ fn run_on_screen() -> ui.Ending {
 }
 
 fn main() -> u8 {
-  _ = cli.read<Options>("harbor") catch e { return cli.report(e) }
-  ending = run_on_screen() catch e { return io.report(1, "harbor: can't use the terminal: {e}") }
+  options = cli.read<Options>("harbor") catch e { return cli.report(e) }
+  var app = App.new(options.seed else u64(Random.below(seed_count)))
+  ending = run_on_screen(edit app) catch e {
+    return io.report(1, "harbor: can't use the terminal: {e}")
+  }
 
   match ending {
     :quit => 0

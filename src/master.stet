@@ -73,15 +73,9 @@ fn square_worth(game: Game, boat: Boat, square: Square) -> Int {
 
 // Returns about how much progress the rival's next card could cost a boat on this square.
 fn danger(game: Game, boat: Boat, square: Square) -> Int {
-  threats = game.hand(boat.side.rival())
-    .filter(card => game.tide_with(card).depth(square) < boat.kind.draft)
-  if threats.any(card => card.strength is :gale) {
-    lost_turn + 1
-  } else if threats.is_empty() {
-    0
-  } else {
-    1
-  }
+  if game.stranding_threat(boat, square) is not none { return lost_turn + 1 }
+  answers = game.hand(boat.side.rival())
+  if answers.any(card => game.tide_with(card).depth(square) < boat.kind.draft) { 1 } else { 0 }
 }
 
 // For each kind of boat and each pier, how far each square is from a berth.

@@ -1,10 +1,64 @@
 // What the screen shows, and what each key does.
 import extra/term_ui as ui
+import extra/tui { Key }
+import ./app { App }
 import ./board
+import ./cards
 
-pub fn show() {
+// How long the master's card is on show before its boats move, and how long each step takes.
+const card_pause = 900ms
+const step_pause = 140ms
+
+table Arrow | key: Key | letter: Char | dx: Int | dy: Int {
+  left      | :left    | 'h'          | -1      | 0
+  down      | :down    | 'j'          | 0       | 1
+  up        | :up      | 'k'          | 0       | -1
+  right     | :right   | 'l'          | 1       | 0
+}
+
+// This runs again after every key or timer, so change the state only inside a handler.
+pub fn show(edit app: App) {
   ui.label("Harbor of Wind Tides")
-  ui.canvas((edit frame) => frame.put_frame(0, 0, board.draw()))
-  if ui.is_pressed(:char('q'), help: "quit") { ui.quit() }
-  ui.key_help()
+  ui.canvas((edit frame) => frame.put_frame(0, 0, board.draw(app)))
+  if app.is_players_turn() {
+    players_keys(edit app)
+  } else if app.is_masters_turn() {
+    masters_turn(edit app)
+  }
+
+  if ui.is_pressed(:char('q')) { ui.quit() }
+}
+
+fn is_confirmed() -> Bool { ui.is_pressed(:enter) or ui.is_pressed(:char(' ')) }
+
+fn players_keys(edit app: App) {
+  for slot in 0..cards.hand_size {
+    if ui.is_pressed(:char(Char(u8('1' + slot)))) {
+      app.select_card(slot) catch _ { panic("any card can begin a turn") }
+    }
+  }
+
+  for arrow in Arrow.all {
+    if ui.is_pressed(arrow.key) or ui.is_pressed(:char(arrow.letter)) {
+      app.move_cursor(arrow.dx, arrow.dy)
+    }
+  }
+
+  if ui.is_pressed(:tab) { app.cycle_boat(1) }
+  if ui.is_pressed(:tab, mods: :shift) { app.cycle_boat(-1) }
+  if ui.is_pressed(:char('u')) or ui.is_pressed(:backspace) { app.undo() }
+  if ui.is_pressed(:char('e')) { app.end_turn() }
+  if is_confirmed() {
+    if app.has_finished_sailing() { app.end_turn() } else { app.sail() }
+  }
+}
+
+fn masters_turn(edit app: App) {
+  is_due = if app.has_master_set_sail() {
+    ui.every("step", step_pause)
+  } else {
+    ui.every("card", card_pause)
+  }
+
+  if is_due { app.advance_master() } else if is_confirmed() { app.finish_masters_turn() }
 }

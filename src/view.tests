@@ -1,7 +1,98 @@
 // A Session runs the view with no terminal.
+import extra/tui { Frame }
+import ./chart { Square, square_at }
 
-test "the screen shows the lagoon" {
-  var session = ui.Session.new((80, 24))
-  frame = session.render((edit provider) => with ui.View = edit provider { show() })
-  expect frame.text().contains("╥═╥═╥  5    3    2    1    2    1    2    3    5  ╥═╥═╥")
+const up = "\x1b[A"
+const shift_tab = "\x1b[Z"
+
+type Player { app: App, session: ui.Session }
+
+// With seed 0 the player holds a north wind, a west gale, a west breeze and a south wind.
+fn Player.new(seed: u64 = 0) -> Player {
+  Player { app: App.new(seed), session: ui.Session.new((80, 24)) }
+}
+
+fn Player.look(edit self) -> Frame {
+  @session.render((edit provider) => with ui.View = edit provider { show(edit @app) })
+}
+
+fn Player.press(edit self, keys: Str) -> Text {
+  @session.send_keys(keys)
+  @look().text()
+}
+
+fn Player.wait(edit self, time: Duration) {
+  @session.advance(time)
+  _ = @look()
+}
+
+// Returns the three middle characters of one of a square's two lines.
+fn drawn_on(screen: Str, square: Square, line: Int) -> Text {
+  chars = screen.lines()[1 + chart.row_of(square) * 2 + line].pad_end(80).char_list()
+  left = chart.column_of(square) * 5 + 1
+  "{chars[left]}{chars[left + 1]}{chars[left + 2]}"
+}
+
+// Checks every square that has no boat on it against the rules.
+fn expect_true_board(screen: Str, app: App) {
+  destinations = app.game.destinations(app.boat)
+  for square in 0..chart.square_count {
+    if chart.seabed(square) is none or app.game.boats.any(boat => boat.square == square) {
+      continue
+    }
+
+    depth = app.game.depth(square)
+    expect drawn_on(screen, square, 1).trim() == if depth == 0 { "░░░" } else { "{depth}" }
+    top = drawn_on(screen, square, 0)
+    expect ["·", "●", "★"].any(mark => top.contains(mark)) == destinations.has(square)
+  }
+}
+
+test "the screen shows the lagoon, with each side's boats" {
+  var player = Player.new()
+  screen = player.press("")
+  expect screen.contains(`\3/   3    2    1    2    1    2    3   <3>`)
+  expect drawn_on(screen, square_at(2, 7), 1) == `\1/`
+}
+
+test "the depths and the highlights are those of the card that's selected" {
+  var player = Player.new(u64(each(0..3)))
+  for slot in [0, 1, 2, 3, 0] {
+    _ = player.press("{slot + 1}")
+    expect player.app.game.played == [player.app.game.hand(:player)[slot]]
+    for _ in 0..3 { expect_true_board(player.press("\t"), player.app) }
+  }
+}
+
+test "a square that the master could strand a boat on is marked" {
+  var player = Player.new()
+  screen = player.press("1{shift_tab}")
+  expect drawn_on(screen, square_at(1, 3), 0) == " ·!"
+  expect drawn_on(player.press("e\r"), square_at(1, 3), 0) != " ·!"
+}
+
+test "the arrows and hjkl both steer, and Enter and Space both sail" {
+  var player = Player.new()
+  keys = each("1{up}\r", "1k ", "1hjlkk\r")
+  expect drawn_on(player.press(keys), square_at(2, 6), 1) == `\1/`
+  expect drawn_on(player.press("u"), square_at(2, 7), 1) == `\1/`
+}
+
+test "Enter ends the turn after the last boat, and the master takes its time" {
+  var player = Player.new()
+  _ = player.press("3\r\r\r\r")
+  expect player.app.is_masters_turn() and player.app.game.wind() is none
+  player.wait(card_pause)
+  expect player.app.game.wind() is not none
+  for _ in 0..60 { player.wait(step_pause) }
+  expect player.app.is_players_turn() and player.app.game.round() == 2
+  expect player.press("").contains("~~~")
+}
+
+test "the player's keys do nothing in the master's turn, apart from hurrying it" {
+  var player = Player.new(), patient = Player.new()
+  _ = player.press("3e1uk\teu\r")
+  _ = patient.press("3e")
+  for _ in 0..60 { patient.wait(card_pause) }
+  expect player.app.game == patient.app.game and player.app.is_players_turn()
 }
