@@ -17,7 +17,7 @@ const mud_style = Style { color: :rgb(150, 122, 84), background: :rgb(112, 86, 5
 const pier_style = Style { color: :rgb(40, 26, 12), background: :rgb(214, 178, 122), bold: true }
 const target_color: Color = :rgb(255, 224, 70)
 
-table side_style(side: Side) -> Style {
+pub table side_style(side: Side) -> Style {
   :player => Style { color: :rgb(16, 24, 40), background: :rgb(244, 244, 236), bold: true }
   :master => Style { color: :rgb(255, 240, 230), background: :rgb(176, 40, 48), bold: true }
 }
@@ -85,7 +85,7 @@ fn boat_cell(app: App, id: BoatId) -> Cell {
   }
 }
 
-pub fn hull(boat: Boat) -> Text {
+fn hull(boat: Boat) -> Text {
   if boat.side is :player { "\\{boat.kind.draft}/" } else { "<{boat.kind.draft}>" }
 }
 

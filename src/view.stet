@@ -1,9 +1,9 @@
 // What the screen shows, and what each key does.
 import extra/term_ui as ui
-import extra/tui { Key }
+import extra/tui { Frame, Key, Style }
 import ./app { App }
-import ./board
 import ./cards
+import ./panels
 
 // How long the master's card is on show before its boats move, and how long each step takes.
 const card_pause = 900ms
@@ -18,8 +18,7 @@ table Arrow | key: Key | letter: Char | dx: Int | dy: Int {
 
 // This runs again after every key or timer, so change the state only inside a handler.
 pub fn show(edit app: App) {
-  ui.label("Harbor of Wind Tides")
-  ui.canvas((edit frame) => frame.put_frame(0, 0, board.draw(app)))
+  ui.canvas((edit frame) => put_centered(edit frame, panels.draw(app)))
   if app.is_players_turn() {
     players_keys(edit app)
   } else if app.is_masters_turn() {
@@ -27,6 +26,15 @@ pub fn show(edit app: App) {
   }
 
   if ui.is_pressed(:char('q')) { ui.quit() }
+}
+
+fn put_centered(edit frame: Frame, screen: Frame) {
+  if frame.columns < screen.columns or frame.rows < screen.rows {
+    frame.put(0, 0, "Please enlarge the terminal", Style {})
+    frame.put(0, 1, "to {screen.columns} by {screen.rows}.", Style {})
+  } else {
+    frame.put_frame((frame.columns - screen.columns) / 2, (frame.rows - screen.rows) / 2, screen)
+  }
 }
 
 fn is_confirmed() -> Bool { ui.is_pressed(:enter) or ui.is_pressed(:char(' ')) }

@@ -96,3 +96,30 @@ test "the player's keys do nothing in the master's turn, apart from hurrying it"
   for _ in 0..60 { patient.wait(card_pause) }
   expect player.app.game == patient.app.game and player.app.is_players_turn()
 }
+
+test "the selected card is marked in the hand and in the tide" {
+  var player = Player.new()
+  expect not player.press("").contains("┃")
+  screen = player.press("2")
+  expect screen.contains("┃ 2 Gale ←←←┃") and screen.count("┃") == 2
+  expect screen.contains("[←←←]") and screen.contains("High in the west")
+}
+
+test "the advice says what Enter would do" {
+  var player = Player.new()
+  expect player.press("1").contains("Depth 2. Enter keeps the skiff here.")
+  expect player.press("j").contains("Depth 0. There isn't enough water there.")
+  expect player.press("{shift_tab}k")
+    .contains("Enter sails the barge here. The master's Gale →→→ would strand it!")
+  expect player.press("\re\r").contains("stranded 2")
+}
+
+test "a screen of any size can be drawn, and a small one says so" (columns: u8, rows: u8) {
+  var player = Player.new()
+  player.session.resize((Int(columns), Int(rows)))
+  screen = player.press("1")
+  expect screen.contains("Round 1 of 16") == (columns >= 80 and rows >= 24)
+  if columns >= 30 and rows >= 2 {
+    expect screen.contains("enlarge") == (columns < 80 or rows < 24)
+  }
+}

@@ -1,0 +1,172 @@
+// The text around the board: the header, the hand, the sidebar and the advice.
+import extra/tui { Frame, Style }
+import ./app { App }
+import ./board
+import ./fleet { BoatId, Side }
+import ./game as rules { Game }
+import ./wind { Tide }
+
+pub const width = 80
+pub const height = 24
+
+const card_width = 14
+const hand_row = 1 + board.height
+const sidebar_column = board.width + 1
+const log_row = 16
+const log_size = 6
+
+const plain = Style {}
+const muted = Style { dim: true }
+const heading = Style { bold: true }
+const alarm = Style { color: :red, bold: true }
+
+// Returns the whole screen.
+pub fn draw(app: App) -> Frame {
+  var frame = Frame.new((width, height))
+  frame.put(0, 0, "Harbor of Wind Tides", Style { color: :cyan, bold: true })
+  round = "Round {app.game.round()} of {rules.rounds}"
+  frame.put(board.width - round.size, 0, round, plain)
+  frame.put_frame(0, 1, board.draw(app))
+  draw_hand(edit frame, app)
+  draw_tide(edit frame, app.game)
+  draw_side(edit frame, app, :player, 4)
+  draw_side(edit frame, app, :master, 9)
+
+  frame.put(sidebar_column + 1, 13, "Holds", muted)
+  frame.put(
+    sidebar_column + 7,
+    13,
+    app.game.hand(:master).map(card => card.arrows()).join(" "),
+    plain,
+  )
+  frame.put(sidebar_column, log_row - 1, "Log", heading)
+  for at, line in app.log().last_items(log_size) {
+    frame.put(sidebar_column, log_row + at, line, plain)
+  }
+
+  frame.put(0, height - 2, advice(app), if app.notice.is_empty() { heading } else { alarm })
+  frame.put(0, height - 1, keys(app), muted)
+  frame
+}
+
+fn draw_hand(edit frame: Frame, app: App) {
+  for slot, card in app.game.hand(:player) {
+    face = "{slot + 1} {card.title()}".pad_end(card_width - 4)
+    is_selected = app.is_players_turn() and app.game.slot == slot
+    lines = if is_selected {
+      ["┏━━━━━━━━━━━┓", "┃ {face}┃", "┗━━━━━━━━━━━┛"]
+    } else {
+      ["╭───────────╮", "│ {face}│", "╰───────────╯"]
+    }
+
+    style = if is_selected {
+      Style { color: :yellow, bold: true }
+    } else {
+      Style { dim: not app.is_players_turn() }
+    }
+
+    for at, line in lines { frame.put(slot * card_width, hand_row + at, line, style) }
+  }
+}
+
+// The wind that's blowing is in brackets. Before a card is played, the one that it will push out is
+// dim.
+fn draw_tide(edit frame: Frame, game: Game) {
+  frame.put(sidebar_column, 0, "Tide", heading)
+  frame.append("  oldest first", muted)
+  frame.put(sidebar_column, 1, if game.played.is_empty() { " calm" } else { "" }, plain)
+  latest = game.played.last_items(3)
+  for at, card in latest {
+    if at == latest.size - 1 and game.wind() is not none {
+      frame.append(" [{card.arrows()}]", Style { color: :yellow, bold: true })
+    } else {
+      frame.append(" {card.arrows()} ", Style {
+        dim: at == 0 and latest.size == 3 and game.wind() is none,
+      })
+    }
+  }
+
+  frame.put(sidebar_column + 1, 2, flood(game.tide()), plain)
+}
+
+fn flood(tide: Tide) -> Text {
+  north_south = if tide.south < 0 { "north" } else if tide.south > 0 { "south" } else { "" }
+  east_west = if tide.east < 0 { "west" } else if tide.east > 0 { "east" } else { "" }
+  if tide.east == 0 and tide.south == 0 {
+    "Level water"
+  } else {
+    "High in the {north_south}{east_west}"
+  }
+}
+
+fn draw_side(edit frame: Frame, app: App, side: Side, top: Int) {
+  name = if side is :player { " You" } else { " Harbor master" }
+  frame.put(
+    sidebar_column,
+    top,
+    name.pad_end(19) + "{app.game.score(side)} ".pad_start(5),
+    board.side_style(side),
+  )
+  for at, id in fleet.boats_of(side) {
+    boat = app.game.boats[id]
+    is_selected = app.is_players_turn() and id == app.boat
+    line = "{if is_selected { "▸" } else { " " }}{boat.kind.title.pad_end(6)} to {boat.bound_for.letter} "
+    frame.put(
+      sidebar_column,
+      top + 1 + at,
+      line,
+      if is_selected { Style { color: :yellow, bold: true } } else { plain },
+    )
+    (state, style) = condition(app.game, id)
+    frame.append(state, style)
+  }
+}
+
+fn condition(game: Game, id: BoatId) -> (Text, Style) {
+  boat = game.boats[id]
+  if boat.stranded_turns > 0 { return ("stranded {boat.stranded_turns}", alarm) }
+  if not game.is_afloat(id) { return ("aground", alarm) }
+  if boat.has_sailed { return ("sailed", muted) }
+  passage = game.passage(id) else return ("", plain)
+  ("range {passage.range}", plain)
+}
+
+fn advice(app: App) -> Text {
+  if not app.notice.is_empty() { return app.notice }
+  if app.game.is_over() { return "The game is over." }
+  if app.is_masters_turn() {
+    card = app.game.wind() else return "The harbor master studies the sky..."
+    return "The harbor master plays {card.title()}"
+  }
+
+  if app.game.slot is none {
+    return "Your turn. Press 1 to 4 to try a wind card, and see what it does to the water."
+  }
+
+  if app.has_finished_sailing() {
+    return "No boat is left to sail. Press Enter to end your turn, or try another card."
+  }
+
+  refusal = app.game.refusal(app.boat, app.cursor)
+  "Depth {app.game.depth(app.cursor)}. {if refusal is some(reason) { reason.message } else { prospect(app) }}"
+}
+
+// Says what would come of sailing to the cursor.
+fn prospect(app: App) -> Text {
+  boat = app.game.boats[app.boat]
+  outcome = if fleet.is_berth(app.cursor, boat.bound_for) {
+    "Enter delivers for {boat.kind.points} points."
+  } else if app.cursor == boat.square {
+    "Enter keeps the {boat.kind.name} here."
+  } else {
+    "Enter sails the {boat.kind.name} here."
+  }
+
+  threat = app.game.stranding_threat(boat, app.cursor) else return outcome
+  "{outcome} The master's {threat.title()} would strand it!"
+}
+
+fn keys(app: App) -> Str {
+  if app.is_masters_turn() { return "Enter hurry  q quit" }
+  "1-4 card  Tab boat  arrows aim  Enter sail  u undo  e end turn  q quit"
+}
