@@ -12,30 +12,32 @@ pub const height = chart.rows * cell_height
 // What one square looks like. Each line is three columns wide, and `edge` is on both sides of it.
 data Cell { top: Text, bottom: Text, style: Style, edge: Text = " " }
 
-const land_style = Style { color: :rgb(120, 170, 90), background: :rgb(58, 104, 56) }
-const mud_style = Style { color: :rgb(150, 122, 84), background: :rgb(112, 86, 56) }
-const pier_style = Style { color: :rgb(40, 26, 12), background: :rgb(214, 178, 122), bold: true }
-const target_color: Color = :rgb(255, 224, 70)
+// These are from the 256 numbered colors, since a terminal without true color would run the shades
+// of blue together.
+const land_style = Style { color: :numbered(71), background: :numbered(22) }
+const mud_style = Style { color: :numbered(137), background: :numbered(94) }
+const pier_style = Style { color: :numbered(234), background: :numbered(180), bold: true }
+const target_color: Color = :numbered(220)
 
 pub table side_style(side: Side) -> Style {
-  :player => Style { color: :rgb(16, 24, 40), background: :rgb(244, 244, 236), bold: true }
-  :master => Style { color: :rgb(255, 240, 230), background: :rgb(176, 40, 48), bold: true }
+  :player => Style { color: :numbered(234), background: :numbered(255), bold: true }
+  :master => Style { color: :numbered(231), background: :numbered(124), bold: true }
 }
 
 table water_color(depth: Int) -> Color {
-  1    => :rgb(62, 142, 150)
-  2    => :rgb(38, 114, 148)
-  3    => :rgb(26, 88, 138)
-  4    => :rgb(20, 66, 120)
-  5    => :rgb(16, 50, 102)
-  else => :rgb(12, 36, 82)
+  1    => :numbered(67)
+  2    => :numbered(31)
+  3    => :numbered(25)
+  4    => :numbered(19)
+  5    => :numbered(18)
+  else => :numbered(17)
 }
 
 table highlight_color(depth: Int) -> Color {
-  1    => :rgb(122, 206, 150)
-  2    => :rgb(100, 192, 142)
-  3    => :rgb(80, 178, 134)
-  else => :rgb(62, 162, 126)
+  1    => :numbered(194)
+  2    => :numbered(158)
+  3    => :numbered(115)
+  else => :numbered(79)
 }
 
 fn ground_cell(app: App, square: Square) -> Cell {
@@ -58,7 +60,7 @@ fn ground_cell(app: App, square: Square) -> Cell {
   Cell {
     top: if app.wake.has(square) { "~~~" } else { "   " },
     bottom: "{depth}".pad_start(2) + " ",
-    style: Style { color: :rgb(176, 210, 226), background: water_color(depth) },
+    style: Style { color: :numbered(195), background: water_color(depth) },
   }
 }
 
@@ -68,7 +70,7 @@ fn highlighted(cell: Cell, app: App, square: Square, is_on_route: Bool) -> Cell 
   boat = app.game.boats[app.boat]
   mark = if fleet.is_berth(square, boat.bound_for) { "★" } else if is_on_route { "●" } else { "·" }
   warning = if app.game.stranding_threat(boat, square) is none { " " } else { "!" }
-  style = Style { color: :rgb(8, 40, 32), background: highlight_color(app.game.depth(square)) }
+  style = Style { color: :numbered(234), background: highlight_color(app.game.depth(square)) }
   Cell { ..cell, top: " {mark}{warning}", style }
 }
 
@@ -117,7 +119,7 @@ pub fn draw(app: App) -> Frame {
     if square == app.cursor and app.is_players_turn() {
       put_edges(edit frame, square, ["▛", "▜", "▙", "▟"], Style {
         ..cell.style,
-        color: :rgb(255, 70, 190),
+        color: :numbered(199),
       })
     } else {
       put_edges(edit frame, square, [cell.edge[..]; 4], cell.style)

@@ -25,7 +25,7 @@ pub fn draw(app: App) -> Frame {
   var frame = Frame.new((width, height))
   frame.put(0, 0, "Harbor of Wind Tides", Style { color: :cyan, bold: true })
   round = "Round {app.game.round()} of {rules.rounds}"
-  frame.put(board.width - round.size, 0, round, plain)
+  frame.put(board.width - round.size - 2, 0, round, plain)
   frame.put_frame(0, 1, board.draw(app))
   draw_hand(edit frame, app)
   draw_tide(edit frame, app.game)
@@ -51,12 +51,12 @@ pub fn draw(app: App) -> Frame {
 
 fn draw_hand(edit frame: Frame, app: App) {
   for slot, card in app.game.hand(:player) {
-    face = "{slot + 1} {card.title()}".pad_end(card_width - 4)
+    face = card.title().pad_end(card_width - 4)
     is_selected = app.is_players_turn() and app.game.slot == slot
     lines = if is_selected {
-      ["┏━━━━━━━━━━━┓", "┃ {face}┃", "┗━━━━━━━━━━━┛"]
+      ["┏━ {slot + 1} ━━━━━━━┓", "┃ {face}┃", "┗━━━━━━━━━━━┛"]
     } else {
-      ["╭───────────╮", "│ {face}│", "╰───────────╯"]
+      ["╭─ {slot + 1} ───────╮", "│ {face}│", "╰───────────╯"]
     }
 
     style = if is_selected {

@@ -101,7 +101,7 @@ test "the selected card is marked in the hand and in the tide" {
   var player = Player.new()
   expect not player.press("").contains("┃")
   screen = player.press("2")
-  expect screen.contains("┃ 2 Gale ←←←┃") and screen.count("┃") == 2
+  expect screen.contains("┃ Gale ←←←  ┃") and screen.contains("┏━ 2 ━") and screen.count("┃") == 2
   expect screen.contains("[←←←]") and screen.contains("High in the west")
 }
 
