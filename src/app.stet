@@ -13,7 +13,11 @@ import ./news
 // the game when it gets to the end.
 data Voyage { boat: BoatId, route: List<Square>, at: Size = 0 }
 
+pub type Page = lagoon | rules | quit_question
+
 pub type App {
+  pub page: Page = :lagoon,
+  pub readonly seed: u64,
   pub readonly game: Game,
   // The game before this turn's card.
   turn_start: Game,
@@ -36,7 +40,7 @@ const own_boats = fleet.boats_of(:player)
 
 pub fn App.new(seed: u64) -> App {
   game = Game.new(seed)
-  App { game, turn_start: game, boat: own_boats[0], cursor: game.boats[own_boats[0]].square }
+  App { seed, game, turn_start: game, boat: own_boats[0], cursor: game.boats[own_boats[0]].square }
 }
 
 pub fn App.is_players_turn(self) -> Bool { not @game.is_over() and @game.mover() is :player }

@@ -38,6 +38,7 @@ fn run_on_screen(edit app: App) -> ui.Ending {
 fn main() -> u8 {
   options = cli.read<Options>("harbor") catch e { return cli.report(e) }
   var app = App.new(options.seed else u64(Random.below(seed_count)))
+  app.page = :rules
   ending = run_on_screen(edit app) catch e {
     return io.report(1, "harbor: can't use the terminal: {e}")
   }

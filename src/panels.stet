@@ -133,7 +133,7 @@ fn condition(game: Game, id: BoatId) -> (Text, Style) {
 
 fn advice(app: App) -> Text {
   if not app.notice.is_empty() { return app.notice }
-  if app.game.is_over() { return "The game is over." }
+  if app.game.is_over() { return verdict(app.game) }
   if app.is_masters_turn() {
     card = app.game.wind() else return "The harbor master studies the sky..."
     return "The harbor master plays {card.title()}"
@@ -149,6 +149,16 @@ fn advice(app: App) -> Text {
 
   refusal = app.game.refusal(app.boat, app.cursor)
   "Depth {app.game.depth(app.cursor)}. {if refusal is some(reason) { reason.message } else { prospect(app) }}"
+}
+
+pub fn verdict(game: Game) -> Text {
+  (mine, theirs) = (game.score(:player), game.score(:master))
+  if mine > theirs { return "You win, {mine} to {theirs}!" }
+  if mine < theirs {
+    "The harbor master wins, {theirs} to {mine}."
+  } else {
+    "It's a draw, {mine} each."
+  }
 }
 
 // Says what would come of sailing to the cursor.
@@ -167,6 +177,7 @@ fn prospect(app: App) -> Text {
 }
 
 fn keys(app: App) -> Str {
-  if app.is_masters_turn() { return "Enter hurry  q quit" }
-  "1-4 card  Tab boat  arrows aim  Enter sail  u undo  e end turn  q quit"
+  if app.game.is_over() { return "" }
+  if app.is_masters_turn() { return "Enter hurry  ? rules  q quit" }
+  "1-4 card  Tab boat  arrows aim  Enter sail  u undo  e end turn  ? rules  q quit"
 }

@@ -4,6 +4,7 @@ import extra/tui { Frame, Key, Style }
 import ./app { App }
 import ./cards
 import ./panels
+import ./rules_page
 
 // How long the master's card is on show before its boats move, and how long each step takes.
 const card_pause = 900ms
@@ -18,14 +19,57 @@ table Arrow | key: Key | letter: Char | dx: Int | dy: Int {
 
 // This runs again after every key or timer, so change the state only inside a handler.
 pub fn show(edit app: App) {
-  ui.canvas((edit frame) => put_centered(edit frame, panels.draw(app)))
+  ui.canvas(
+    (edit frame) => put_centered(
+      edit frame,
+      if app.page is :rules { rules_page.draw() } else { panels.draw(app) },
+    )
+  )
+  match app.page {
+    :lagoon => lagoon(edit app)
+    :rules => if is_confirmed() or ui.is_pressed(:escape) or ui.is_pressed(:char('?')) {
+      app.page = :lagoon
+    }
+    :quit_question => quit_dialog(edit app)
+  }
+
+  if ui.is_pressed(:char('q')) {
+    has_game_to_lose = app.game.turn > 0 and not app.game.is_over()
+    if has_game_to_lose { app.page = :quit_question } else { ui.quit() }
+  }
+}
+
+fn lagoon(edit app: App) {
   if app.is_players_turn() {
     players_keys(edit app)
   } else if app.is_masters_turn() {
     masters_turn(edit app)
+  } else {
+    ending(edit app)
   }
 
-  if ui.is_pressed(:char('q')) { ui.quit() }
+  if ui.is_pressed(:char('?')) { app.page = :rules }
+}
+
+fn quit_dialog(edit app: App) {
+  ui.dialog("quit", "Abandon this game?", width: :fixed(36), () => {
+    if ui.is_pressed(:char('y'), help: "quit") { ui.quit() }
+    if ui.is_pressed(:char('n'), help: "keep playing") or ui.is_pressed(:escape) {
+      app.page = :lagoon
+    }
+
+    ui.key_help()
+  })
+}
+
+fn ending(edit app: App) {
+  ui.dialog("ending", "The harbor closes", width: :fixed(42), gap: 1, () => {
+    ui.label(panels.verdict(app.game), style: Style { bold: true })
+    ui.text("To play the same cards again, start with --seed {app.seed}")
+    if ui.is_pressed(:char('n'), help: "new game") { app = App.new(app.seed +% 1) }
+    if ui.is_pressed(:char('q'), help: "quit") { ui.quit() }
+    ui.key_help()
+  })
 }
 
 fn put_centered(edit frame: Frame, screen: Frame) {

@@ -1,6 +1,8 @@
 // A Session runs the view with no terminal.
 import extra/tui { Frame }
 import ./chart { Square, square_at }
+import ./game { Game }
+import ./master
 
 const up = "\x1b[A"
 const shift_tab = "\x1b[Z"
@@ -121,5 +123,65 @@ test "a screen of any size can be drawn, and a small one says so" (columns: u8, 
   expect screen.contains("Round 1 of 16") == (columns >= 80 and rows >= 24)
   if columns >= 30 and rows >= 2 {
     expect screen.contains("enlarge") == (columns < 80 or rows < 24)
+  }
+}
+
+test "? shows the rules, and the game waits behind them" {
+  var player = Player.new()
+  expect player.press("1e?").contains("the master's gale could strand it.")
+  for _ in 0..5 { player.wait(card_pause) }
+  expect player.press(each("\r", "?")).contains("studies the sky")
+}
+
+test "q asks first if there's a game to lose" {
+  var player = Player.new()
+  expect player.press("1e\rq").contains("Abandon") and not player.session.has_quit()
+  expect not player.press("n").contains("Abandon") and not player.session.has_quit()
+  _ = player.press("qy")
+  expect player.session.has_quit()
+}
+
+test "the game ends with a verdict, and n deals another" {
+  var player = Player.new(7)
+  screen = player.press("1e\r".repeat(16))
+  expect screen.contains("The harbor master wins, {player.app.game.score(:master)} to 0.")
+  expect screen.contains("--seed 7")
+  expect player.press("n").contains("Round 1 of 16") and player.app.game == App.new(8).game
+}
+
+test "the verdict follows the score when the player wins or draws too" {
+  var verdicts = Set<Text>(), seed: u64 = 0
+  while verdicts.size < 3 {
+    var game = Game.new(seed)
+    for _ in 0..6 {
+      plan = master.plan_turn(game)
+      game.play(plan.slot)
+      for move in plan.moves { game.sail(move.boat, move.to) }
+      game.end_turn()
+    }
+
+    (mine, theirs) = (game.score(:player), game.score(:master))
+    verdict = panels.verdict(game)
+    expect (verdict == "You win, {mine} to {theirs}!") == (mine > theirs)
+    expect (verdict == "It's a draw, {mine} each.") == (mine == theirs)
+    verdicts.add(verdict.first_bytes(3))
+    seed += 1
+  }
+}
+
+test "whatever keys are pressed, the board shows the true depths and destinations" (
+  seed: u64,
+  choices: List<u8>,
+) {
+  var player = Player.new(seed)
+  _ = player.look()
+  for choice in choices.first_items(60) {
+    events = player.session.active_events()
+    player.session.send_event(events[choice % events.size])
+    screen = player.look().text()
+    if player.session.has_quit() { return }
+    if player.app.page is :lagoon and player.app.is_players_turn() {
+      expect_true_board(screen, player.app)
+    }
   }
 }

@@ -1,0 +1,59 @@
+// The page of rules that opens the program, and that ? brings back.
+import extra/tui { Frame, Style }
+import ./fleet { Kind }
+import ./game
+import ./panels
+
+const margin = 10
+
+pub fn draw() -> Frame {
+  boats = Kind.all.map(kind => {
+    "\\{kind.draft}/ {kind.title.pad_end(6)}  needs depth {kind.draft}, has speed {kind.speed}, earns {kind.points} points a delivery"
+  })
+
+  sections: List<(Text, List<Text>)> = [
+    (
+      "Goal",
+      [
+        "Earn more than the harbor master in {game.rounds} rounds. A boat's sail names",
+        "its pier. Stop next to that pier to deliver, and load its ■ cargo.",
+      ],
+    ),
+    ("Turn", ["Play one wind card, and then sail each of your three boats."] + boats),
+    (
+      "Wind",
+      [
+        "A boat's range is its speed plus the card's arrows. A step costs 1,",
+        "or 2 diagonally against the wind. None goes straight into the wind,",
+        "through another boat, or through water that's too shallow.",
+      ],
+    ),
+    (
+      "Tide",
+      [
+        "Each arrow on the last three cards raises the water by 1 at the",
+        "shore that it points to, and lowers it by 1 at the other shore.",
+        "A boat that's left aground (×) can't move until the water is back.",
+        "If a gale did it, the boat is stranded (××) for {fleet.stranding_turns} turns as well.",
+      ],
+    ),
+    (
+      "Chart",
+      [
+        "Numbers are depths, and ░ is mud. Your boat can sail to a square",
+        "marked · and delivers at ★. At ! the master's gale could strand it.",
+      ],
+    ),
+  ]
+
+  var frame = Frame.new((panels.width, panels.height)), row = 2
+  frame.put(margin, 0, "~ ~ ~  Harbor of Wind Tides  ~ ~ ~", Style { color: :cyan, bold: true })
+  for (title, lines) in sections {
+    frame.put(2, row, title, Style { color: :yellow, bold: true })
+    for at, line in lines { frame.put(margin, row + at, line, Style {}) }
+    row += lines.size + 1
+  }
+
+  frame.put(margin, panels.height - 1, "Press Enter to set sail.", Style { bold: true })
+  frame
+}
