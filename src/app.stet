@@ -35,6 +35,9 @@ pub type App {
   // The news of the turns that are over.
   old_news: List<Text> = [],
 }
+  // Nothing that the player can go back to is from an earlier turn.
+  claim @turn_start.slot is none and @turn_start.turn == @game.turn
+  claim every entry in @before_moves { entry.0.turn == @game.turn }
 
 const own_boats = fleet.boats_of(:player)
 
@@ -59,6 +62,7 @@ pub fn App.has_finished_sailing(self) -> Bool {
 
 // Starts the turn again with this card, which takes back any moves.
 pub fn App.select_card(edit self, slot: Slot) {
+  claim succeeds == not @game.is_over()
   claim if succeeds {
     @game.slot == slot
       and @game.played == @turn_start.played + [@turn_start.hand(@turn_start.mover())[slot]]

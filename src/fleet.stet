@@ -83,3 +83,9 @@ test "one side's three boats can't fill all of a pier's berths" {
 
   expect berths > 3
 }
+
+test "a pier's berths are the squares that touch it" {
+  squares = List.filled_by(chart.square_count, square => square)
+  expect squares.filter(square => is_berth(square, :f)) == [33, 34, 44, 45, 55, 56]
+  expect squares.filter(square => is_berth(square, :d)) == [84, 85, 86, 95, 96, 97]
+}

@@ -96,6 +96,13 @@ pub fn Game.play(edit self, slot: Slot) {
     @boats[id] == Boat { ..old @boats[id], stranded_turns: @boats[id].stranded_turns }
   }
 
+  // A boat is stranded just when a gale takes the water from under it.
+  claim every id: BoatId {
+    is_gale = succeeds and @played.last() is some(card) and card.strength is :gale
+    is_struck = is_gale and (old self).is_afloat(id) and not @is_afloat(id)
+    @boats[id].stranded_turns == if is_struck { 2 } else { old @boats[id].stranded_turns }
+  }
+
   if @is_over() { fail Refusal.game_over }
   if @slot is not none { fail Refusal.card_played }
 
@@ -241,6 +248,12 @@ pub fn Game.end_turn(edit self) {
   claim if succeeds { @turn == old @turn + 1 and @slot is none }
   claim @played == old @played and @scores == old @scores
   claim every id: BoatId { @boats[id].square == old @boats[id].square }
+
+  // Nobody stays stranded: each of the owner's turns takes one off the wait.
+  claim every id: BoatId {
+    waited = if succeeds and @boats[id].side == (old self).mover() { 1 } else { 0 }
+    @boats[id].stranded_turns == max(old @boats[id].stranded_turns - waited, 0)
+  }
 
   slot = @slot else fail Refusal.no_card
   side = @mover()

@@ -133,3 +133,22 @@ test "the first card of a game can't ground a boat" {
   tide = game.tide_with(card(each(Direction.all), each(Strength.all)))
   expect game.boats.all(boat => tide.depth(boat.square) >= boat.kind.draft)
 }
+
+test "a boat is warned of a gale just when one would strand it" (seed: u64, slot: Slot) {
+  var game = Game.new(seed), rng = random.new(seed)
+  game.play(slot)
+  id = fleet.boats_of(:player)[rng.below(3)]
+  to = rng.choice(game.destinations(id)) else panic("the first card grounds no boat")
+  is_warned = game.stranding_threat(game.boats[id], to) is not none
+  game.sail(id, to)
+  game.end_turn()
+
+  var is_stranded = false
+  for answer in 0..cards.hand_size {
+    var next = copy game
+    next.play(answer)
+    if next.boats[id].stranded_turns > 0 { is_stranded = true }
+  }
+
+  expect is_warned == is_stranded
+}

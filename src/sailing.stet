@@ -16,6 +16,11 @@ pub table Heading | dx: Int | dy: Int {
 
 // Returns the square from which a step on this heading arrives at `square`.
 pub fn step_back(square: Square, heading: Heading) -> Square? {
+  claim every from: Square {
+    (result == from)
+      == (from % 11 + heading.dx == square % 11 and from / 11 + heading.dy == square / 11)
+  }
+
   column = try chart.Column.of(chart.column_of(square) - heading.dx)
   row = try chart.Row.of(chart.row_of(square) - heading.dy)
   chart.square_at(column, row)
