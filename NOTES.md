@@ -14,3 +14,18 @@
 5. Two boats never share a square, and no boat sails twice in a turn.
 6. The harbor master plays by my rules, and knows nothing that I can't see.
 7. I can always finish my turn, and the game ends after both of us have had as many.
+
+## Other rules
+- The player goes first. The chart and the starting boats and cargo are the same upside down, and
+  the first card of a game can't ground a boat.
+- Each side has its own 20 cards: two breezes, two winds and a gale in each direction. It holds four,
+  and draws one when its turn ends.
+- A pier always has cargo. It ships in turn to the three piers that aren't next to it, whoever loads.
+- A boat may slip diagonally between two squares that it couldn't enter.
+- A gale strands its owner's boats too, and the turn that it's played in is the first that they miss.
+  It doesn't strand a boat that was already aground.
+- Nothing is final until the turn ends. Selecting a card, even the same one, takes back the turn's
+  moves.
+- Equal scores are a draw, and cargo that's still aboard earns nothing.
+- A game isn't saved, so q asks first once a turn has been played. After a game, n deals the next
+  seed.

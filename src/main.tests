@@ -35,3 +35,17 @@ test "it says so if there's no terminal" {
   Terminal.attached = false
   expect main() == 1 and Log.lines.any(line => line.contains("can't use the terminal"))
 }
+
+test "--seed chooses the deal" {
+  run_as_written()
+  Env.arguments = ["--seed", "987654"]
+  Stdin.after(1s, "\r" + "1e\r".repeat(16))
+  Stdin.after(2s, "q")
+  expect main() == 0 and Stdout.out.contains("987654")
+}
+
+test "a seed that isn't a whole number from 0 up is refused" {
+  run_as_written()
+  Env.arguments = ["--seed", each("-1", "gale", "18446744073709551616")]
+  expect main() == 2 and Log.lines.any(line => line.contains("--seed"))
+}

@@ -1,6 +1,6 @@
 // Types into the built program, PROGRAM, on a terminal of its own, and checks what it draws.
 //
-// Keep this to starting, a key or two and quitting. Test whole screens with a ui.Session.
+// It plays a whole game, in which the player leaves the boats where they are.
 import exec
 import net
 import settings
@@ -25,11 +25,21 @@ fn main() {
     input_permit: exec.any_input(),
   }
 
-  // To pass arguments, write "{program} ARG" in place of `program`.
   :started(child) = exec.start(program, options) else panic("it didn't start")
   terminal = Exec.stream(child, :input) else panic("it has no terminal")
   var screen = tui.Pane.new(80, 24, 0)
-  wait_for(terminal, edit screen, "Harbor of Wind Tides")
+  wait_for(terminal, edit screen, "Press Enter to set sail")
+  terminal.add("\r2".bytes)
+  wait_for(terminal, edit screen, "High in the")
+
+  // The master's first turn runs on the real clock, and Enter hurries the rest.
+  terminal.add("e".bytes)
+  for round in 2..=16 {
+    wait_for(terminal, edit screen, "Round {round} of 16")
+    terminal.add("1e\r".bytes)
+  }
+
+  wait_for(terminal, edit screen, "The harbor master wins")
   terminal.add("q".bytes)
 
   // Read to the end, since it can't end while the terminal's buffer is full.
