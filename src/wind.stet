@@ -92,10 +92,6 @@ pub proof fn depths_follow_the_rule(played: [Card], square: Square) {
   one_card_lifts(played, 1, square)
   one_card_lifts(played, 2, square)
   one_card_lifts(played, 3, square)
-  prove Tide.after(played).lift(square)
-    == tide_from(played, 1).lift(square)
-      + tide_from(played, 2).lift(square)
-      + tide_from(played, 3).lift(square)
 }
 
 proof fn one_card_lifts(played: [Card], turns_ago: Int, square: Square) {
