@@ -50,7 +50,8 @@ hands are face up. The higher score wins.
   cargo stays aboard there to be paid for again. Which squares touch a pier is only tested.
 - Two boats never share a square.
 - A boat is stranded just when a gale grounds it, and each of its owner's turns shortens the wait.
-- Each turn has one card and can then be ended, and there are at most 32.
+- Each turn has one card, ending it after that is never refused, and there are at most 32 turns.
+  That the cards last so long is only tested.
 - The master never draws a card while it plans, so it doesn't see what's coming.
 
 The master's moves pass the same check as yours, at run time. These are only tested: that it always

@@ -1,5 +1,4 @@
 // The rules of a game. Both sides act only through `play`, `sail` and `end_turn`.
-import arrays
 import random
 import ./cards { Cards, Slot }
 import ./chart { Pier, Square }
@@ -112,7 +111,7 @@ pub fn Game.play(edit self, slot: Slot) {
   @slot = slot
   if card.strength is :gale {
     after = Tide.after(@played)
-    @boats = arrays.map(@boats, boat => after_gale(boat, before, after))
+    for edit boat in @boats { boat = after_gale(boat, before, after) }
   }
 }
 
@@ -258,7 +257,10 @@ pub fn Game.end_turn(edit self) {
   slot = @slot else fail Refusal.no_card
   side = @mover()
   @cards[Int(side)].replace(slot)
-  @boats = arrays.map(@boats, boat => if boat.side == side { rested(boat) } else { boat })
+  for edit boat in @boats {
+    if boat.side == side { boat = rested(boat) }
+  }
+
   @slot = none
   @turn += 1
 }
