@@ -31,6 +31,27 @@ pub type Game {
   claim @played.size == @turn + (if @slot is none { 0 } else { 1 }) and @played.size <= turns
   // The wind that's blowing is the card that the mover picked.
   claim if @slot is some(slot) { @played.last() == @cards[@turn % 2].hand[slot] }
+  // Each side has a card left to draw for each of its turns to come.
+  claim @cards[0].draws_left() == rounds - (@turn + 1) / 2
+    and @cards[1].draws_left() == rounds - @turn / 2
+  // Each card of a side's deck has been played or is still held. The one that's blowing is both.
+  claim every side: Side, card: Card {
+    is_blowing = @slot is not none and @turn % 2 == Int(side) and @played.last() == card
+    times_played(@played, side, card) + @cards[Int(side)].copies_held(card)
+      == cards.copies_dealt(card) + if is_blowing { 1 } else { 0 }
+  }
+
+// The player's cards are the first, the third and so on.
+spec fn times_played(played: [Card], side: Side, card: Card) -> Int {
+  latest = played.last() else return 0
+  is_match = latest == card and (side is :player) == (played.size % 2 == 1)
+  times_played(played[..played.size - 1], side, card) + if is_match { 1 } else { 0 }
+}
+
+// Neither side ever plays the same gale twice, or any other card three times.
+pub proof fn no_card_is_played_again(game: Game, side: Side, card: Card) {
+  claim times_played(game.played, side, card) <= if card.strength is :gale { 1 } else { 2 }
+}
 
 pub table Refusal | message: Str {
   game_over       | "The game is over."
@@ -242,11 +263,19 @@ pub fn Game.sail(edit self, id: BoatId, to: Square) {
 
 // Boats that haven't sailed stay where they are.
 pub fn Game.end_turn(edit self) {
+  claim never panics
   claim succeeds == (old @slot is not none)
   claim if fails { identical(self, old self) }
   claim if succeeds { @turn == old @turn + 1 and @slot is none }
   claim @played == old @played and @scores == old @scores
   claim every id: BoatId { @boats[id].square == old @boats[id].square }
+
+  // Whoever moved draws a card in place of the one that they played, and the rival draws nothing.
+  claim if old @slot is some(slot) {
+    mover = Int((old self).mover())
+    @cards[mover].is_after_draw(old @cards[mover], slot)
+      and @cards[1 - mover] == old @cards[1 - mover]
+  }
 
   // Nobody stays stranded: each of the owner's turns takes one off the wait.
   claim every id: BoatId {

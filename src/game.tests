@@ -152,3 +152,25 @@ test "a boat is warned of a gale just when one would strand it" (seed: u64, slot
 
   expect is_warned == is_stranded
 }
+
+test "each side plays its own deck, and draws in place of the card that it played" (seed: u64) {
+  var game = Game.new(seed), rng = random.new(seed), seen = [List<Card>(), List<Card>()]
+  while not game.is_over() {
+    (before, mover, slot) = (copy game, game.mover(), rng.below(4))
+    game.play(slot)
+    game.end_turn()
+    seen[Int(mover)].push(before.hand(mover)[slot])
+    expect game.hand(mover.rival()) == before.hand(mover.rival())
+    for kept in 0..4 {
+      expect kept == slot or game.hand(mover)[kept] == before.hand(mover)[kept]
+    }
+  }
+
+  for side in Side.all {
+    deck = seen[Int(side)] + game.hand(side)[..]
+    for direction in Direction.all {
+      counts = Strength.all.map(strength => deck.count(held => held == card(direction, strength)))
+      expect counts == [2, 2, 1]
+    }
+  }
+}
