@@ -1,6 +1,6 @@
 // The two sides, their boats and their cargo.
 import ./chart { Pier, Square }
-import ./sailing { Draft }
+import ./sailing { Draft, Heading }
 
 pub type Side = player | master
 
@@ -14,6 +14,13 @@ pub table Kind | title: Str | draft: Draft | speed: Size | points: Size {
   skiff        | "Skiff"    | 1            | 3           | 2
   cutter       | "Cutter"   | 2            | 2           | 3
   barge        | "Barge"    | 3            | 1           | 5
+}
+
+// README.md's table of boats, written out again so that a slip in the one above can't go unnoticed.
+claim every kind: Kind {
+  (kind, kind.draft, kind.speed, kind.points) is (:skiff, 1, 3, 2)
+    | (:cutter, 2, 2, 3)
+    | (:barge, 3, 1, 5)
 }
 
 // How many of its owner's turns a boat misses when a gale strands it.
@@ -39,6 +46,10 @@ pub table boats_of(side: Side) -> [BoatId; 3] {
 
 // A boat can unload on any of the squares that touch a pier, even at a corner.
 pub fn is_berth(square: Square, pier: Pier) -> Bool {
+  claim result
+    == (square == pier.square
+      or any heading: Heading { sailing.step_back(square, heading) == pier.square })
+
   (chart.column_of(square) - chart.column_of(pier.square)).abs() <= 1
     and (chart.row_of(square) - chart.row_of(pier.square)).abs() <= 1
 }
@@ -47,6 +58,26 @@ pub fn is_berth(square: Square, pier: Pier) -> Bool {
 pub type Lane = Int where 0 <= it < 3
 
 pub fn destination(origin: Pier, lane: Lane) -> Pier { Pier.all[(Int(origin) + 2 + lane) % 6] }
+
+// The rule for cargo: the piers that each pier ships to, in the order that it takes them.
+spec fn customers(origin: Pier) -> [Pier; 3] {
+  match origin {
+    :a => [:c, :d, :e]
+    :b => [:d, :e, :f]
+    :c => [:e, :f, :a]
+    :d => [:f, :a, :b]
+    :e => [:a, :b, :c]
+    :f => [:b, :c, :d]
+  }
+}
+
+// Says that a pier's cargo for `next` is the one that comes after its cargo for `last`.
+pub spec fn ships_in_turn(origin: Pier, last: Pier, next: Pier) -> Bool {
+  [first, second, third] = customers(origin)
+  (last, next) == (first, second)
+    or (last, next) == (second, third)
+    or (last, next) == (third, first)
+}
 
 // The master's boats start where the player's would be on an upside-down chart, and so does their
 // cargo.

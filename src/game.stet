@@ -228,12 +228,28 @@ pub fn Game.refusal(self, id: BoatId, to: Square) -> Refusal? {
 pub fn Game.sail(edit self, id: BoatId, to: Square) {
   claim succeeds == (old self).may_sail(id, to)
   claim if fails { identical(self, old self) }
-  claim if succeeds { @boats[id].square == to and @boats[id].has_sailed }
+
+  // The boat keeps its side and its kind, and its cargo too unless it delivers that.
+  claim if succeeds {
+    boat = old @boats[id]
+    is_delivery = fleet.is_berth(to, boat.bound_for)
+    bound_for = if is_delivery { (old self).waiting_cargo(boat.bound_for) } else { boat.bound_for }
+    @boats[id] == Boat { ..boat, square: to, bound_for, has_sailed: true }
+  }
+
+  // The pier that was loaded from puts out its next cargo, and the others keep theirs.
+  claim every pier: Pier {
+    (before, after) = ((old self).waiting_cargo(pier), @waiting_cargo(pier))
+    is_loaded = succeeds and pier == old @boats[id].bound_for and fleet.is_berth(to, pier)
+    if is_loaded { fleet.ships_in_turn(pier, before, after) } else { after == before }
+  }
+
   claim every other: BoatId {
     if other != id { @boats[other] == old @boats[other] }
   }
 
   claim @played == old @played and @turn == old @turn and @slot == old @slot
+  claim @cards == old @cards
 
   // No boat ends its move on the mud, or sails off it.
   claim if succeeds { (old self).is_afloat(id) and @is_afloat(id) }

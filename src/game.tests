@@ -59,6 +59,39 @@ test "a delivery is paid once, and the boat takes the pier's next cargo" {
   expect game.boats[my_barge].bound_for == waiting and game.waiting_cargo(:c) != waiting
 }
 
+test "a pier ships to each of its three piers in turn, whoever loads" {
+  var game = dealt([card(:east, :breeze)], [card(:east, :breeze)]), loaded = List<Pier>()
+  waiting = Pier.all.map(pier => game.waiting_cargo(pier))
+
+  // Each side's skiff and cutter start just short of pier C, with cargo for it.
+  starts = [(0, square_at(8, 3)), (1, square_at(8, 5)), (3, square_at(9, 2)), (4, square_at(9, 6))]
+  for (id, square) in starts {
+    game.boats[id] = Boat { ..game.boats[id], square, bound_for: :c }
+  }
+
+  for berths in [[square_at(9, 3), square_at(9, 5)], [square_at(10, 3), square_at(10, 5)]] {
+    game.blow(card(:east, :breeze))
+    for at, berth in berths {
+      id = fleet.boats_of(game.mover())[at]
+      game.sail(id, berth)
+      loaded.push(game.boats[id].bound_for)
+    }
+
+    game.end_turn()
+  }
+
+  expect loaded[..3].sorted_by(pier => Int(pier)) == [:a, :e, :f] and loaded[3] == loaded[0]
+  expect Pier.all.all(pier => pier == :c or game.waiting_cargo(pier) == waiting[Int(pier)])
+  expect (game.score(:player), game.score(:master)) == (2 + 3, 2 + 3)
+}
+
+test "a boat's range is its speed plus the wind's force" {
+  (strength, ranges) = each((Strength.breeze, [4, 3, 2]), (:wind, [5, 4, 3]), (:gale, [6, 5, 4]))
+  var game = dealt([card(:north, strength)], [])
+  game.blow(card(:north, strength))
+  for id, range in ranges { expect game.passage(id)?.range == range }
+}
+
 test "another pier doesn't take the cargo" {
   var game = dealt([card(:east, :wind)], [])
   game.boats[my_barge] = Boat { ..game.boats[my_barge], square: square_at(7, 4), bound_for: :b }
