@@ -21,6 +21,31 @@ pub type Game {
   cards: [Cards; 2],
   lanes: [Lane; 6],
 }
+  // Each side always has its skiff, its cutter and its barge.
+  claim every id: BoatId {
+    (id, @boats[id].side) is (0..=2, :player) | (3..=5, :master)
+      and (id, @boats[id].kind) is (0 | 3, :skiff) | (1 | 4, :cutter) | (2 | 5, :barge)
+  }
+  // Every turn begins with all the boats free to sail, and none is stranded for over two turns.
+  claim every boat in @boats {
+    boat.stranded_turns <= 2
+      and (not boat.has_sailed or (@slot is not none and Int(boat.side) == @turn % 2))
+  }
+  // No side has more than it would if each of its boats had delivered in each of its turns.
+  claim @scores[0]
+    <= 10 * ((@turn + 1) / 2)
+      + most_earned(@boats[0])
+      + most_earned(@boats[1])
+      + most_earned(@boats[2])
+  claim @scores[1]
+    <= 10 * (@turn / 2) + most_earned(@boats[3]) + most_earned(@boats[4]) + most_earned(@boats[5])
+  // Only sailing moves a boat, earns points or shifts cargo.
+  claim every method except [sail] {
+    @scores == old @scores and @lanes == old @lanes and every id: BoatId {
+      @boats[id].square == old @boats[id].square
+        and @boats[id].bound_for == old @boats[id].bound_for
+    }
+  }
   // Two boats never share a square.
   claim every a in 0..boat_count {
     every b in 0..a { @boats[a].square != @boats[b].square }
@@ -40,6 +65,11 @@ pub type Game {
     times_played(@played, side, card) + @cards[Int(side)].copies_held(card)
       == cards.copies_dealt(card) + if is_blowing { 1 } else { 0 }
   }
+
+// The most that a boat can have earned in the present turn.
+spec fn most_earned(boat: Boat) -> Int {
+  if boat.has_sailed { boat.kind.points } else { 0 }
+}
 
 // The player's cards are the first, the third and so on.
 spec fn times_played(played: [Card], side: Side, card: Card) -> Int {
@@ -67,15 +97,24 @@ pub table Refusal | message: Str {
 }
 
 pub fn Game.new(seed: u64) -> Game {
+  claim result.turn == 0 and result.played.is_empty() and result.scores == [0, 0]
+  claim every boat in result.boats { boat.stranded_turns == 0 }
+
   var rng = random.new(seed)
   cards = [Cards.deal(edit rng), Cards.deal(edit rng)]
   (a, b, c) = (rng.below(3), rng.below(3), rng.below(3))
   Game { boats: fleet.starting_boats([a, b, c]), cards, lanes: [c, a, b, c, a, b] }
 }
 
-pub fn Game.is_over(self) -> Bool { @turn == turns }
+pub fn Game.is_over(self) -> Bool {
+  claim result == (@turn == 32)
+
+  @turn == turns
+}
 
 pub fn Game.mover(self) -> Side {
+  claim (result is :player) == (@turn % 2 == 0)
+
   if @turn % 2 == 0 { :player } else { :master }
 }
 
@@ -105,13 +144,14 @@ pub fn Game.waiting_cargo(self, pier: Pier) -> Pier { fleet.destination(pier, @l
 
 // Begins the turn with a card from the mover's hand. A gale strands each boat that it grounds.
 pub fn Game.play(edit self, slot: Slot) {
+  claim never panics
   claim succeeds == (not (old self).is_over() and old @slot is none)
   claim if fails { identical(self, old self) }
   claim if succeeds {
     @slot == slot and @played == old @played + [(old self).hand(@mover())[slot]]
   }
 
-  claim @turn == old @turn and @scores == old @scores
+  claim @turn == old @turn and @scores == old @scores and @cards == old @cards
   claim every id: BoatId {
     @boats[id] == Boat { ..old @boats[id], stranded_turns: @boats[id].stranded_turns }
   }
@@ -226,6 +266,7 @@ pub fn Game.refusal(self, id: BoatId, to: Square) -> Refusal? {
 // Moves a boat, which may also stay where it is. At its pier it delivers its cargo, and loads
 // what's waiting there.
 pub fn Game.sail(edit self, id: BoatId, to: Square) {
+  claim never panics
   claim succeeds == (old self).may_sail(id, to)
   claim if fails { identical(self, old self) }
 
@@ -284,7 +325,14 @@ pub fn Game.end_turn(edit self) {
   claim if fails { identical(self, old self) }
   claim if succeeds { @turn == old @turn + 1 and @slot is none }
   claim @played == old @played and @scores == old @scores
-  claim every id: BoatId { @boats[id].square == old @boats[id].square }
+
+  // Each boat stays where it is with its cargo, and may sail again.
+  claim if succeeds {
+    every id: BoatId {
+      @boats[id]
+        == Boat { ..old @boats[id], has_sailed: false, stranded_turns: @boats[id].stranded_turns }
+    }
+  }
 
   // Whoever moved draws a card in place of the one that they played, and the rival draws nothing.
   claim if old @slot is some(slot) {
