@@ -251,7 +251,14 @@ pub fn Game.destinations(self, id: BoatId) -> List<Square> {
 }
 
 // Returns the squares of a cheapest route, or none if the move isn't allowed.
-pub fn Game.route(self, id: BoatId, to: Square) -> List<Square>? { (try @passage(id)).route(to) }
+pub fn Game.route(self, id: BoatId, to: Square) -> List<Square>? {
+  claim (result is not none) == @may_sail(id, to)
+  claim if result is some(route) {
+    @passage(id) is some(passage) and sailing.is_safe_route(passage, route, to)
+  }
+
+  (try @passage(id)).route(to)
+}
 
 // Returns why this move isn't allowed, or none if it is.
 pub fn Game.refusal(self, id: BoatId, to: Square) -> Refusal? {

@@ -89,6 +89,13 @@ spec fn are_right(passage: Passage, layers: [Layer]) -> Bool {
 // Returns the square before `square` on some route, and the budget that it takes to get there.
 // `layers` has a layer for each budget that's less than the one to be spent.
 fn Passage.last_step(self, layers: [Layer], square: Square) -> (Square, Int)? {
+  claim if result is some((from, budget)) {
+    0 <= budget < layers.size
+      and layers[budget][from]
+      and is_safe_step(from, square, @wind)
+      and budget == layers.size - cost_between(from, square, @wind)
+  }
+
   for heading in Heading.all {
     cost = step_cost(heading, @wind) else continue
     from = step_back(square, heading) else continue
@@ -135,16 +142,102 @@ pub fn Passage.destinations(self) -> List<Square> {
   found
 }
 
+// What a route must never do, said without the headings or `can_reach`: jump a square, touch water
+// that's too shallow or another boat, head straight into the wind, or cost more than the range.
+pub spec fn is_safe_route(passage: Passage, route: [Square], end: Square) -> Bool {
+  route.first() == passage.start
+    and route.last() == end
+    and every square in route {
+      passage.tide.depth(square) >= passage.draft and not passage.other_boats.has(square)
+    }
+    and every at in 1..route.size { is_safe_step(route[at - 1], route[at], passage.wind) }
+    and route_cost(route, passage.wind) <= passage.range
+}
+
+spec fn is_safe_step(from: Square, to: Square, wind: Direction) -> Bool {
+  (dx, dy) = (to % 11 - from % 11, to / 11 - from / 11)
+  max(dx.abs(), dy.abs()) == 1 and not (dx == -wind.dx and dy == -wind.dy)
+}
+
+spec fn cost_between(from: Square, to: Square, wind: Direction) -> Int {
+  if (to % 11 - from % 11) * wind.dx + (to / 11 - from / 11) * wind.dy < 0 { 2 } else { 1 }
+}
+
+spec fn route_cost(route: [Square], wind: Direction) -> Int {
+  if route.size < 2 { return 0 }
+  cost_between(route[0], route[1], wind) + route_cost(route[1..], wind)
+}
+
+proof fn more_budget_reaches_as_far(passage: Passage, square: Square, less: Int, more: Int) {
+  require less <= more, can_reach(passage, square, less)
+  claim can_reach(passage, square, more)
+  decreases less
+
+  prove every heading: Heading {
+    cost = if is_tack(heading, passage.wind) { 2 } else { 1 }
+    if step_back(square, heading) is some(from) and can_reach(passage, from, less - cost) {
+      can_reach(passage, from, more - cost)
+    }
+  } by {
+    cost = if is_tack(heading, passage.wind) { 2 } else { 1 }
+    if step_back(square, heading) is some(from) and can_reach(passage, from, less - cost) {
+      more_budget_reaches_as_far(passage, from, less - cost, more - cost)
+    }
+  }
+}
+
+// No safe route is ruled out: a boat can reach the end of any of them.
+pub proof fn every_safe_route_is_allowed(passage: Passage, route: [Square], end: Square) {
+  require is_safe_route(passage, route, end)
+  claim can_reach(passage, end, passage.range)
+
+  reaches_along(passage, route, 0)
+  more_budget_reaches_as_far(passage, end, route_cost(route, passage.wind), passage.range)
+}
+
+proof fn reaches_along(passage: Passage, route: [Square], spent: Int) {
+  require route.size > 0, can_reach(passage, route[0], spent)
+  require every square in route { passage.is_open(square) }
+  require every at in 1..route.size { is_safe_step(route[at - 1], route[at], passage.wind) }
+  claim can_reach(passage, route[route.size - 1], spent + route_cost(route, passage.wind))
+
+  if route.size > 1 {
+    reaches_one_further(passage, route[0], route[1], spent)
+    reaches_along(passage, route[1..], spent + cost_between(route[0], route[1], passage.wind))
+  }
+}
+
+proof fn reaches_one_further(passage: Passage, from: Square, to: Square, spent: Int) {
+  require can_reach(passage, from, spent), passage.is_open(to), is_safe_step(from, to, passage.wind)
+  claim can_reach(passage, to, spent + cost_between(from, to, passage.wind))
+
+  heading = Heading.all.first_where(heading => step_back(to, heading) == from)
+  prove heading is some(found)
+    and step_back(to, found) == from
+    and not is_upwind(found, passage.wind)
+    and cost_between(from, to, passage.wind) == if is_tack(found, passage.wind) { 2 } else { 1 }
+}
+
 // Returns the squares of a cheapest route, from the start to `end`.
 pub fn Passage.route(self, end: Square) -> List<Square>? {
+  claim (result is not none) == can_reach(self, end, @range)
+  claim if result is some(route) { is_safe_route(self, route, end) }
+
   layers = @layers()
   var budget = try layers.find_where(layer => layer[end])
+  proof more_budget_reaches_as_far(self, end, budget, @range)
   var square = end, route: List<Square> = [end]
   while square != @start {
+    invariant 0 <= budget <= @range and can_reach(self, square, budget)
+    invariant route.first() == square and route.last() == end
+    invariant every other in route { @is_open(other) }
+    invariant every at in 1..route.size { is_safe_step(route[at - 1], route[at], @wind) }
+    invariant budget + route_cost(route, @wind) <= @range
+
     (square, budget) =
       @last_step(layers[..budget], square) else panic("a reached square has a last step")
-    route.push(square)
+    route.insert(0, square)
   }
 
-  route.reversed()
+  route
 }

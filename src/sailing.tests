@@ -48,16 +48,19 @@ test "no step leaves one side of the chart for the other" {
 }
 
 type Range = Size where it <= 7
+type Played = List<Card> where it.size <= 32
+type OtherBoats = List<Square> where it.size <= 32
 
-test "each destination has a route that keeps the rules" (
+test "each destination has a cheapest route that keeps the rules" (
   start: Square,
   draft: Draft,
   range: Range,
   wind: Direction,
-  played: List<Card>,
-  other_boats: List<Square>,
+  played: Played,
+  other_boats: OtherBoats,
 ) {
   passage = Passage { start, draft, range, wind, tide: Tide.after(played), other_boats }
+  within = List.filled_by(range, less => Passage { ..passage, range: less }.destinations())
   for end in passage.destinations() {
     route = passage.route(end) else panic("there's no route")
     expect route.first() == start and route.last() == end
@@ -71,6 +74,6 @@ test "each destination has a route that keeps the rules" (
       spent += if dx * wind.dx + dy * wind.dy < 0 { 2 } else { 1 }
     }
 
-    expect spent <= range
+    expect spent <= range and (spent == 0 or not within[spent - 1].has(end))
   }
 }
