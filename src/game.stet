@@ -124,6 +124,18 @@ pub fn Game.hand(self, side: Side) -> [Card; cards.hand_size] { @cards[Int(side)
 pub fn Game.wind(self) -> Card? { @played.get(@turn) }
 pub fn Game.tide(self) -> Tide { Tide.after(@played) }
 
+// Says that two games differ at most in the cards that are still to be drawn.
+pub spec fn Game.looks_like(self, other: Game) -> Bool {
+  @boats == other.boats
+    and @played == other.played
+    and @turn == other.turn
+    and @slot == other.slot
+    and @scores == other.scores
+    and @lanes == other.lanes
+    and @cards[0].hand == other.cards[0].hand
+    and @cards[1].hand == other.cards[1].hand
+}
+
 // Returns the tide that there would be if this card were the next.
 pub fn Game.tide_with(self, card: Card) -> Tide { Tide.after(@played + [card]) }
 

@@ -1,8 +1,10 @@
 // The harbor master's judgment. It tries each card on a copy of the game, and looks no further than
 // the cards that its rival could answer with. Worth is counted in points times squares gained.
+part master_proofs
+
 import ./cards { Slot }
 import ./chart { Pier, Square }
-import ./fleet { Boat, BoatId, Kind }
+import ./fleet { Boat, BoatId, Kind, Side }
 import ./game as rules { Game }
 import ./sailing { Heading }
 
@@ -19,10 +21,16 @@ const gale_reserve = 6
 
 // Longer than any voyage.
 const far = 999
+type Distance = Int where 0 <= it <= far
 
 // Returns the mover's turn. The game must be waiting for a card.
 pub fn plan_turn(game: Game) -> Plan {
   require not game.is_over() and game.slot is none
+  claim never panics
+  claim terminates
+
+  // The rules accept its card, and then each of its moves in order.
+  claim outcome(game, result.slot, result.moves) is not none
 
   // Drawing is the only way to learn what's in a pile, and the master doesn't, even on its copies.
   claim cards.Cards.replace never called
@@ -32,31 +40,99 @@ pub fn plan_turn(game: Game) -> Plan {
   plan
 }
 
+// Returns the game after a card and some moves, or none if the rules refuse any of them.
+spec fn outcome(game: Game, slot: Slot, moves: [Move]) -> Game? {
+  move = moves.last() else return after_card(game, slot)
+  after_move(try outcome(game, slot, moves[..moves.size - 1]), move)
+}
+
+// These return none if the rules refuse.
+fn after_card(take game: Game, slot: Slot) -> Game? {
+  game.play(slot) catch _ { return none }
+  game
+}
+
+fn after_move(take game: Game, move: Move) -> Game? {
+  game.sail(move.boat, move.to) catch _ { return none }
+  game
+}
+
+// A copy of the game, with the moves that have been tried on it.
+data Trial { game: Game, moves: List<Move> = [] }
+
+fn Trial.new(game: Game, slot: Slot) -> Trial {
+  require not game.is_over() and game.slot is none
+  claim never panics
+  claim terminates
+
+  Trial { game: after_card(game, slot) else panic("the game was waiting for a card") }
+}
+
+// A boat that can't sail is left where it is.
+fn Trial.with_best_move(take self, id: BoatId) -> Trial {
+  require @moves.size < 3
+  claim never panics
+  claim terminates
+  claim result.moves.size <= old @moves.size + 1
+
+  if best_square(@game, id) is some(to) {
+    move = Move { boat: id, to }
+    @game = after_move(@game, move) else panic("a boat can sail to any of its destinations")
+    @moves.push(move)
+  }
+
+  self
+}
+
+fn best_square(game: Game, id: BoatId) -> Square? {
+  game.destinations(id).max_by(square => square_worth(game, game.boats[id], square))
+}
+
+// The barge goes first, since it earns the most and has the fewest squares to choose from.
+fn best_moves(game: Game, slot: Slot) -> Trial {
+  require not game.is_over() and game.slot is none
+  claim outcome(game, slot, result.moves) == result.game
+
+  [skiff, cutter, barge] = fleet.boats_of(game.mover())
+  Trial(game, slot).with_best_move(barge).with_best_move(cutter).with_best_move(skiff)
+}
+
 // Returns the best moves under one card, and what the turn is worth.
 fn plan_with(game: Game, slot: Slot) -> (Plan, Int) {
-  var trial = copy game, moves = List<Move>(), worth = 0
-  trial.play(slot) catch _ { panic("the game was waiting for a card") }
+  require not game.is_over() and game.slot is none
+  claim never panics
+  claim terminates
+  claim outcome(game, result.0.slot, result.0.moves) is not none
 
-  // The barge goes first, since it earns the most and has the fewest squares to choose from.
-  for id in reverse fleet.boats_of(game.mover()) {
-    boat = trial.boats[id]
-    best = trial.destinations(id).max_by(square => square_worth(trial, boat, square))
-    worth += square_worth(trial, boat, best else boat.square)
-    if best is some(to) {
-      trial.sail(id, to) catch _ { panic("a boat can sail to any of its destinations") }
-      moves.push(Move { boat: id, to })
-    }
-  }
-
-  for id in 0..fleet.boat_count {
-    loss = delay(trial, id) * trial.boats[id].kind.points
-    worth += if trial.boats[id].side == game.mover() { -loss } else { loss }
-  }
+  trial = best_moves(game, slot)
+  var worth = turn_worth(game, trial.game)
 
   // A gale is worth keeping for a better chance, until the last few rounds.
   is_early = game.round() < rules.rounds - 2
   if is_early and game.hand(game.mover())[slot].strength is :gale { worth -= gale_reserve }
-  (Plan { slot, moves }, worth)
+  (Plan { slot, moves: trial.moves }, worth)
+}
+
+// Returns what the mover's squares are worth, and how much more the tide costs the rival.
+fn turn_worth(start: Game, end: Game) -> Int {
+  fleet_worth(start, end, :player) + fleet_worth(start, end, :master)
+}
+
+fn fleet_worth(start: Game, end: Game, side: Side) -> Int {
+  [skiff, cutter, barge] = fleet.boats_of(side)
+  boat_worth(start, end, skiff) + boat_worth(start, end, cutter) + boat_worth(start, end, barge)
+}
+
+fn boat_worth(start: Game, end: Game, id: BoatId) -> Int {
+  claim result.abs() <= 10 * far
+
+  boat = start.boats[id]
+  loss = delay(end, id) * boat.kind.points
+  if boat.side == start.mover() {
+    square_worth(end, boat, end.boats[id].square) - loss
+  } else {
+    loss
+  }
 }
 
 // Returns about how much progress a boat will lose to the tide that this turn leaves.
@@ -79,12 +155,12 @@ fn danger(game: Game, boat: Boat, square: Square) -> Int {
 }
 
 // For each kind of boat and each pier, how far each square is from a berth.
-const distances: List<List<List<Int>>> =
+const distances: List<List<List<Distance>>> =
   Kind.all.map(kind => Pier.all.map(pier => distances_to(pier, kind)))
 
 // A square that's too shallow in a calm counts as a detour, since a tide may yet open it.
-fn distances_to(pier: Pier, kind: Kind) -> List<Int> {
-  var found =
+fn distances_to(pier: Pier, kind: Kind) -> List<Distance> {
+  var found: List<Distance> =
     List.filled_by(chart.square_count, square => if fleet.is_berth(square, pier) { 0 } else { far })
   var has_changed = true
   while has_changed {

@@ -35,11 +35,14 @@ fn step_cost(heading: Heading, wind: Direction) -> Int? {
 
 pub type Draft = Int where 1 <= it <= 3
 
+// No route needs more than a tack into every square.
+type Range = Size where it <= 2 * chart.square_count
+
 // All that decides where a boat can go. `range` is how much its steps may cost in all.
 pub data Passage {
   start: Square,
   draft: Draft,
-  range: Size,
+  range: Range,
   wind: Direction,
   tide: Tide,
   other_boats: List<Square>,

@@ -47,14 +47,14 @@ test "no step leaves one side of the chart for the other" {
     == (heading.dx, heading.dy)
 }
 
-type Range = Size where it <= 7
+type ShortRange = Size where it <= 7
 type Played = List<Card> where it.size <= 32
 type OtherBoats = List<Square> where it.size <= 32
 
 test "each destination has a cheapest route that keeps the rules" (
   start: Square,
   draft: Draft,
-  range: Range,
+  range: ShortRange,
   wind: Direction,
   played: Played,
   other_boats: OtherBoats,

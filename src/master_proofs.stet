@@ -1,0 +1,75 @@
+// Follows the master's planning, a step at a time, through two games that look alike.
+part of master
+
+// The master knows nothing that the player can't see: the order of the piles can't change its plan.
+pub proof fn plan_ignores_the_piles(game: Game, other: Game) {
+  require game.looks_like(other), not game.is_over() and game.slot is none
+  claim plan_turn(game) == plan_turn(other)
+
+  prove every slot: Slot { plan_with(game, slot) == plan_with(other, slot) } by {
+    option_ignores_the_piles(game, other, slot)
+  }
+}
+
+proof fn option_ignores_the_piles(game: Game, other: Game, slot: Slot) {
+  require game.looks_like(other), not game.is_over() and game.slot is none
+  claim plan_with(game, slot) == plan_with(other, slot)
+
+  moves_ignore_the_piles(game, other, slot)
+  worth_ignores_the_piles(game, other, best_moves(game, slot).game, best_moves(other, slot).game)
+}
+
+proof fn moves_ignore_the_piles(game: Game, other: Game, slot: Slot) {
+  require game.looks_like(other), not game.is_over() and game.slot is none
+  claim best_moves(game, slot).looks_like(best_moves(other, slot))
+
+  [skiff, cutter, barge] = fleet.boats_of(game.mover())
+  card_ignores_the_piles(game, other, slot)
+  (a, b) = (Trial(game, slot), Trial(other, slot))
+  move_ignores_the_piles(a, b, barge)
+  (c, d) = (a.with_best_move(barge), b.with_best_move(barge))
+  move_ignores_the_piles(c, d, cutter)
+  move_ignores_the_piles(c.with_best_move(cutter), d.with_best_move(cutter), skiff)
+}
+
+spec fn Trial.looks_like(self, other: Trial) -> Bool {
+  @game.looks_like(other.game) and @moves == other.moves
+}
+
+proof fn card_ignores_the_piles(game: Game, other: Game, slot: Slot) {
+  require game.looks_like(other), not game.is_over() and game.slot is none
+  claim Trial(game, slot).looks_like(Trial(other, slot))
+}
+
+proof fn worth_ignores_the_piles(game: Game, other: Game, end: Game, other_end: Game) {
+  require game.looks_like(other), end.looks_like(other_end)
+  claim turn_worth(game, end) == turn_worth(other, other_end)
+
+  prove every id: BoatId {
+    square_worth(end, game.boats[id], end.boats[id].square)
+      == square_worth(other_end, other.boats[id], other_end.boats[id].square)
+  } by {
+    square_ignores_the_piles(end, other_end, game.boats[id], end.boats[id].square)
+  }
+}
+
+proof fn move_ignores_the_piles(trial: Trial, other: Trial, id: BoatId) {
+  require trial.looks_like(other), trial.moves.size < 3
+  claim trial.with_best_move(id).looks_like(other.with_best_move(id))
+
+  boat = trial.game.boats[id]
+  prove trial.game.passage(id) == other.game.passage(id)
+  prove trial.game.destinations(id) == other.game.destinations(id)
+  prove every square: Square {
+    square_worth(trial.game, boat, square) == square_worth(other.game, boat, square)
+  } by {
+    square_ignores_the_piles(trial.game, other.game, boat, square)
+  }
+
+  prove best_square(trial.game, id) == best_square(other.game, id)
+}
+
+proof fn square_ignores_the_piles(game: Game, other: Game, boat: Boat, square: Square) {
+  require game.looks_like(other)
+  claim square_worth(game, boat, square) == square_worth(other, boat, square)
+}
