@@ -3,8 +3,8 @@
 // Selecting a card really plays it, on the game that the screen shows. So there's no separate
 // preview that could disagree with the rules, and changing one's mind goes back to an earlier game.
 import ./cards { Slot }
-import ./chart { Square }
-import ./fleet { BoatId }
+import ./chart { Pier, Square }
+import ./fleet { Boat, BoatId, Side }
 import ./game { Game }
 import ./master { Move }
 import ./news
@@ -38,6 +38,9 @@ pub type App {
   // Nothing that the player can go back to is from an earlier turn.
   claim @turn_start.slot is none and @turn_start.turn == @game.turn
   claim every entry in @before_moves { entry.0.turn == @game.turn }
+  // The player can only select their own boats.
+  claim @game.boats[@boat].side is :player
+  claim every entry in @before_moves { @game.boats[entry.1].side is :player }
 
 const own_boats = fleet.boats_of(:player)
 
@@ -68,6 +71,10 @@ pub fn App.select_card(edit self, slot: Slot) {
       and @game.played == @turn_start.played + [@turn_start.hand(@turn_start.mover())[slot]]
   }
 
+  // Every move is taken back, with its points and its cargo.
+  claim @turn_start == old @turn_start
+  claim if succeeds { @before_moves.is_empty() and is_unmoved(@game, @turn_start) }
+
   var game = copy @turn_start
   game.play(slot)
   @game = game
@@ -77,7 +84,17 @@ pub fn App.select_card(edit self, slot: Slot) {
   @skip_hindered_boat()
 }
 
+spec fn is_unmoved(game: Game, start: Game) -> Bool {
+  every side: Side { game.score(side) == start.score(side) }
+    and every pier: Pier { game.waiting_cargo(pier) == start.waiting_cargo(pier) }
+    and every id: BoatId {
+      game.boats[id] == Boat { ..start.boats[id], stranded_turns: game.boats[id].stranded_turns }
+    }
+}
+
 fn App.select_boat(edit self, id: BoatId) {
+  proved require @game.boats[id].side is :player
+
   @boat = id
   @cursor = @game.boats[id].square
   @notice.clear()
@@ -113,6 +130,14 @@ pub fn App.sail(edit self) {
     identical(@game, old @game)
   }
 
+  // Just the moves that are made can be undone.
+  claim @before_moves
+    == if (old self).highlights().has(old @cursor) {
+      old @before_moves + [(old @game, old @boat)]
+    } else {
+      old @before_moves
+    }
+
   before = copy @game
   @game.sail(@boat, @cursor) catch refusal {
     @notice = refusal.message
@@ -126,6 +151,13 @@ pub fn App.sail(edit self) {
 
 // Takes back the last move, or the card if there's no move.
 pub fn App.undo(edit self) {
+  claim @turn_start == old @turn_start
+  claim if (old @before_moves).last() is some(latest) {
+    (@game, @boat) == latest and old @before_moves == @before_moves + [latest]
+  } else {
+    @game == @turn_start
+  }
+
   (game, boat) = @before_moves.pop() else (@turn_start, @boat)
   @game = game
   @select_boat(boat)
@@ -133,6 +165,18 @@ pub fn App.undo(edit self) {
 
 // Ends the player's turn, or says why it can't end yet.
 pub fn App.end_turn(edit self) {
+  // Once a card is selected the turn always ends, and what's on the board is what counts.
+  claim if old @game.slot is none {
+    @game == old @game
+  } else {
+    @game.turn == old @game.turn + 1
+      and @turn_start == @game
+      and @before_moves.is_empty()
+      and @game.played == old @game.played
+      and every side: Side { @game.score(side) == (old @game).score(side) }
+      and every id: BoatId { @game.boats[id].square == old @game.boats[id].square }
+  }
+
   @pass_the_turn() catch refusal { @notice = refusal.message }
 }
 

@@ -88,6 +88,67 @@ test "the master's boats go a square at a time, through water that's deep enough
   expect app.is_players_turn() and app.game.round() == 2
 }
 
+// Plays the player's turn as the master would, so that both sides deliver and strand each other.
+fn App.play_well(edit self) {
+  plan = master.plan_turn(@game)
+  @select_card(plan.slot)
+  for move in plan.moves {
+    @select_boat(move.boat)
+    @cursor = move.to
+    @sail()
+  }
+}
+
+test "the master's turn is shown as it was planned, and each step keeps the sailing rule" {
+  var app = App.new(u64(each(0..6)))
+  while not app.game.is_over() {
+    app.play_well()
+    app.end_turn()
+
+    var planned = copy app.game
+    plan = master.plan_turn(planned)
+    planned.play(plan.slot)
+    wind = planned.played[planned.turn].direction
+    for move in plan.moves { planned.sail(move.boat, move.to) }
+    planned.end_turn()
+
+    while app.is_masters_turn() {
+      before = copy app
+      app.advance_master()
+      for id, boat in app.game.boats {
+        (from, to) = (before.position(id), app.position(id))
+        if from == to { continue }
+        step = (chart.column_of(to) - chart.column_of(from), chart.row_of(to) - chart.row_of(from))
+        expect boat.side == :master and max(step.0.abs(), step.1.abs()) == 1
+        expect step != (-wind.dx, -wind.dy) and app.game.depth(to) >= boat.kind.draft
+        for other in 0..6 { expect other == id or app.position(other) != to }
+      }
+    }
+
+    expect app.game == planned
+  }
+}
+
+test "selecting a card takes back a whole turn, with its deliveries and strandings" {
+  var app = App.new(u64(each(0..6)))
+  while not app.game.is_over() {
+    start = copy app.game
+    for slot in 0..4 {
+      app.play_well()
+      app.select_card(slot)
+      var expected = copy start
+      expected.play(slot)
+      expect app.game == expected
+      app.undo()
+      expect app.game == start
+    }
+
+    app.play_well()
+    app.end_turn()
+    app.finish_masters_turn()
+  }
+}
+
 test "undo doesn't reach back into a turn that's over" {
   var app = with_card(0)
   app.sail()
