@@ -200,6 +200,22 @@ pub fn Game.stranding_threat(self, boat: Boat, square: Square) -> Card? {
   })
 }
 
+// Only the prover uses this. It makes a move and lets the rival answer with any card: a boat that
+// wasn't warned is never stranded, and one that was is stranded by the card that the warning named.
+pub fn warning_comes_true(take game: Game, id: BoatId, to: Square, answer: Slot) -> Bool {
+  claim result
+
+  threat = game.stranding_threat(game.boats[id], to)
+  game.sail(id, to) catch _ { return true }
+  game.end_turn() catch _ { return false }
+  if game.is_over() { return true }
+  hand = game.hand(game.mover())
+  game.play(answer) catch _ { return false }
+  is_stranded = game.boats[id].stranded_turns > 0
+  card = threat else return not is_stranded
+  hand.has(card) and (is_stranded or hand[answer] != card)
+}
+
 // Returns why this boat can't sail at all just now, or none if it can.
 pub fn Game.hindrance(self, id: BoatId) -> Refusal? {
   boat = @boats[id]
