@@ -3,6 +3,7 @@ import extra/tui { Frame }
 import ./chart { Square, square_at }
 import ./game { Game }
 import ./master
+import ./screen_checks
 
 const up = "\x1b[A"
 const shift_tab = "\x1b[Z"
@@ -35,19 +36,19 @@ fn drawn_on(screen: Str, square: Square, line: Int) -> Text {
   "{chars[left]}{chars[left + 1]}{chars[left + 2]}"
 }
 
-// Checks every square that has no boat on it against the rules.
-fn expect_true_board(screen: Str, app: App) {
-  destinations = app.game.destinations(app.boat)
-  for square in 0..chart.square_count {
-    if chart.seabed(square) is none or app.game.boats.any(boat => boat.square == square) {
-      continue
-    }
+// Presses keys, and checks the screen that they lead to.
+fn Player.press_and_check(edit self, keys: Str) {
+  @session.send_keys(keys)
+  frame = @look()
+  screen_checks.expect_true_board(frame, @app)
+}
 
-    depth = app.game.depth(square)
-    expect drawn_on(screen, square, 1).trim() == if depth == 0 { "░░░" } else { "{depth}" }
-    top = drawn_on(screen, square, 0)
-    expect ["·", "●", "★"].any(mark => top.contains(mark)) == destinations.has(square)
-  }
+// Returns the keys that take the cursor from one square to another.
+fn steering(from: Square, to: Square) -> Text {
+  (east, south) =
+    (chart.column_of(to) - chart.column_of(from), chart.row_of(to) - chart.row_of(from))
+  (if east < 0 { "h" } else { "l" }).repeat(east.abs())
+    + (if south < 0 { "k" } else { "j" }).repeat(south.abs())
 }
 
 test "the screen shows the lagoon, with each side's boats" {
@@ -62,8 +63,33 @@ test "the depths and the highlights are those of the card that's selected" {
   for slot in [0, 1, 2, 3, 0] {
     _ = player.press("{slot + 1}")
     expect player.app.game.played == [player.app.game.hand(:player)[slot]]
-    for _ in 0..3 { expect_true_board(player.press("\t"), player.app) }
+    for _ in 0..3 { player.press_and_check("\t") }
   }
+}
+
+// Random keys seldom deliver anything, so here the player takes the master's advice.
+test "the screen is true at every step of a close game" {
+  set_time_limit(120s)
+  var player = Player.new(u64(each(0..3)))
+  while not player.app.game.is_over() {
+    plan = master.plan_turn(player.app.game)
+    player.press_and_check("")
+    for slot in [0, 1, 2, 3, plan.slot] { player.press_and_check("{slot + 1}\t") }
+    for move in plan.moves {
+      while player.app.boat != move.boat { player.press_and_check("\t") }
+      player.press_and_check(steering(player.app.cursor, move.to))
+      player.press_and_check("\r")
+      expect player.app.game.boats[move.boat].square == move.to
+    }
+
+    _ = player.press("\r")
+    while player.app.is_masters_turn() {
+      player.press_and_check("")
+      player.wait(card_pause)
+    }
+  }
+
+  expect player.app.game.score(:player) > 0 and player.app.game.score(:master) > 0
 }
 
 test "a square that the master could strand a boat on is marked" {
@@ -178,10 +204,10 @@ test "whatever keys are pressed, the board shows the true depths and destination
   for choice in choices.first_items(60) {
     events = player.session.active_events()
     player.session.send_event(events[choice % events.size])
-    screen = player.look().text()
+    frame = player.look()
     if player.session.has_quit() { return }
-    if player.app.page is :lagoon and player.app.is_players_turn() {
-      expect_true_board(screen, player.app)
+    if player.app.page is :lagoon and not player.app.game.is_over() {
+      screen_checks.expect_true_board(frame, player.app)
     }
   }
 }
