@@ -180,6 +180,38 @@ test "the log has each card and each delivery, and forgets what's taken back" {
   expect points == app.game.score(:master) and points > 0
 }
 
+test "the log names the boat, its owner and the pier in each delivery and stranding" {
+  var app = App.new(u64(each(0..6))), expected = List<Text>()
+  while not app.game.is_over() {
+    start = copy app.game
+    plan = master.plan_turn(start)
+    var struck = copy start
+    struck.play(plan.slot)
+    actor = if app.is_players_turn() { "You play" } else { "Master plays" }
+    expected.push("{actor} {start.hand(start.mover())[plan.slot].title()}")
+    for id, boat in start.boats {
+      name = " {["Your", "Rival"][id / 3]} {["skiff", "cutter", "barge"][id % 3]}"
+      is_gale = start.hand(start.mover())[plan.slot].strength is :gale
+      if is_gale and start.is_afloat(id) and not struck.is_afloat(id) {
+        expected.push("{name} stranded!")
+      }
+
+      if plan.moves.any(move => move.boat == id and fleet.is_berth(move.to, boat.bound_for)) {
+        expected.push("{name} +{[2, 3, 5][id % 3]} at {boat.bound_for.letter}")
+      }
+    }
+
+    if app.is_players_turn() {
+      app.play_well()
+      app.end_turn()
+    } else {
+      app.finish_masters_turn()
+    }
+
+    expect app.log() == expected
+  }
+}
+
 test "the log tells of a stranding" {
   var app = with_card(0)
   app.cycle_boat(2)

@@ -3,6 +3,8 @@ import extra/tui { Color, Frame }
 import ./app { App }
 import ./chart { Pier, Square }
 import ./fleet { BoatId }
+import ./game { Game }
+import ./wind { Card }
 
 // A screen, as a character and a background for each row and column.
 data Screen { chars: List<List<Char>>, backgrounds: List<List<Color>> }
@@ -20,6 +22,10 @@ fn Screen.text(self, row: Int, from: Int, to: Int) -> Text {
   var text = ""
   for char in @chars[row][from..to] { text.push_char(char) }
   text
+}
+
+fn Screen.words(self, row: Int, from: Int, to: Int) -> Text {
+  @text(row, from, to).words().list().join(" ")
 }
 
 const greens: [Color; 4] = [:numbered(194), :numbered(158), :numbered(115), :numbered(79)]
@@ -59,8 +65,7 @@ fn destination_mark(app: App, square: Square, route: [Square]) -> Text {
 }
 
 // Checks what's on each square, whether it's green, and whether it has the cursor.
-pub fn expect_true_board(frame: Frame, app: App) {
-  screen = Screen(frame)
+fn expect_true_board(screen: Screen, app: App) {
   destinations = app.game.destinations(app.boat)
   route = app.game.route(app.boat, app.cursor) else []
   positions = List.filled_by(6, id => app.position(id))
@@ -76,4 +81,123 @@ pub fn expect_true_board(frame: Frame, app: App) {
     expect (square, is_green) == (square, destinations.has(square))
     expect (screen.chars[top][left] == '▛') == (app.is_players_turn() and square == app.cursor)
   }
+}
+
+fn arrows(card: Card) -> Text {
+  arrow = match card.direction {
+    :north => "↑"
+    :east => "→"
+    :south => "↓"
+    :west => "←"
+  }
+
+  arrow.repeat(match card.strength {
+    :breeze => 1
+    :wind => 2
+    :gale => 3
+  })
+}
+
+fn title(card: Card) -> Text {
+  "{["Breeze", "Wind", "Gale"][Int(card.strength)]} {arrows(card)}"
+}
+
+// Returns the last three cards, with brackets around the one that's blowing.
+fn tide_line(game: Game) -> Text {
+  if game.played.is_empty() { return "calm" }
+  var words = List<Text>()
+  for at, card in game.played {
+    if at < game.played.size - 3 { continue }
+    words.push(if at == game.turn { "[{arrows(card)}]" } else { arrows(card) })
+  }
+
+  words.join(" ")
+}
+
+fn flood_line(game: Game) -> Text {
+  tide = game.tide()
+  shore = ["north", "", "south"][tide.south.sign() + 1] + ["west", "", "east"][tide.east.sign() + 1]
+  if shore.is_empty() { "Level water" } else { "High in the {shore}" }
+}
+
+fn boat_line(app: App, id: BoatId) -> Text {
+  (boat, game) = (app.game.boats[id], app.game)
+  (name, draft, speed) = [("Skiff", 1, 3), ("Cutter", 2, 2), ("Barge", 3, 1)][id % 3]
+  state = if boat.stranded_turns > 0 {
+    " stranded {boat.stranded_turns}"
+  } else if game.depth(boat.square) < draft {
+    " aground"
+  } else if boat.has_sailed {
+    " sailed"
+  } else if boat.side == game.mover() and game.played.get(game.turn) is some(card) {
+    " range {speed + arrows(card).char_count()}"
+  } else {
+    ""
+  }
+
+  pointer = if app.is_players_turn() and id == app.boat { "▸" } else { "" }
+  "{pointer}{name} to {letter(boat.bound_for)}{state}"
+}
+
+// Returns the sidebar's lines, with one space between words.
+fn sidebar_lines(app: App) -> List<Text> {
+  game = app.game
+  var lines: List<Text> = ["Tide oldest first", tide_line(game), flood_line(game), ""]
+  lines.push("You {game.score(:player)}")
+  for id in 0..3 { lines.push(boat_line(app, id)) }
+  lines.append(["", "Harbor master {game.score(:master)}"])
+  for id in 3..6 { lines.push(boat_line(app, id)) }
+  lines.append(["Holds {game.hand(:master).map(card => arrows(card)).join(" ")}", "", "Log"])
+  for line in app.log().last_items(6) { lines.push(line.trim()) }
+  lines.grow_to(22, "")
+  lines
+}
+
+// Returns the advice on sailing to the cursor, for a boat that's free to sail.
+fn advice_line(app: App) -> Text {
+  (boat, to, game) = (app.game.boats[app.boat], app.cursor, app.game)
+  (name, draft, points) = [("skiff", 1, 2), ("cutter", 2, 3), ("barge", 3, 5)][app.boat]
+  depth = "Depth {game.depth(to)}."
+  if not game.destinations(app.boat).has(to) {
+    if game.depth(to) < draft { return "{depth} There isn't enough water there." }
+    if game.boats.any(other => other.square == to) { return "{depth} Another boat is there." }
+    return "{depth} That square is out of reach in this wind."
+  }
+
+  outcome = if touches(to, boat.bound_for) {
+    "delivers for {points} points"
+  } else {
+    "{if to == boat.square { "keeps" } else { "sails" }} the {name} here"
+  }
+
+  threat = game.stranding_threat(boat, to) else return "{depth} Enter {outcome}."
+  "{depth} Enter {outcome}. The master's {title(threat)} would strand it!"
+}
+
+// Checks the round, the sidebar, the player's hand and the advice.
+fn expect_true_panels(screen: Screen, app: App) {
+  game = app.game
+  expect screen.words(0, 30, 55) == "Round {game.turn / 2 + 1} of 16"
+  expect List.filled_by(22, row => screen.words(row, 56, 80)) == sidebar_lines(app)
+  for slot, card in game.hand(:player) {
+    edge = if app.is_players_turn() and game.slot == slot { "┃" } else { "│" }
+    expect screen.words(19, slot * 14, slot * 14 + 13).contains(" {slot + 1} ")
+    expect screen.words(20, slot * 14, slot * 14 + 13) == "{edge} {title(card)} {edge}"
+  }
+
+  advice = screen.words(22, 0, 80)
+  if not app.notice.is_empty() {
+    expect advice == app.notice
+  } else if app.is_masters_turn() and game.played.get(game.turn) is some(card) {
+    expect advice == "The harbor master plays {title(card)}"
+  } else if game.hindrance(app.boat) is none {
+    expect advice == advice_line(app)
+  }
+}
+
+// The game must still be going on, with no dialog or page in front of it.
+pub fn expect_true_screen(frame: Frame, app: App) {
+  screen = Screen(frame)
+  expect_true_board(screen, app)
+  expect_true_panels(screen, app)
 }

@@ -40,7 +40,7 @@ fn drawn_on(screen: Str, square: Square, line: Int) -> Text {
 fn Player.press_and_check(edit self, keys: Str) {
   @session.send_keys(keys)
   frame = @look()
-  screen_checks.expect_true_board(frame, @app)
+  screen_checks.expect_true_screen(frame, @app)
 }
 
 // Returns the keys that take the cursor from one square to another.
@@ -195,10 +195,7 @@ test "the verdict follows the score when the player wins or draws too" {
   }
 }
 
-test "whatever keys are pressed, the board shows the true depths and destinations" (
-  seed: u64,
-  choices: List<u8>,
-) {
+test "whatever keys are pressed, the screen is true" (seed: u64, choices: List<u8>) {
   var player = Player.new(seed)
   _ = player.look()
   for choice in choices.first_items(60) {
@@ -207,7 +204,7 @@ test "whatever keys are pressed, the board shows the true depths and destination
     frame = player.look()
     if player.session.has_quit() { return }
     if player.app.page is :lagoon and not player.app.game.is_over() {
-      screen_checks.expect_true_board(frame, player.app)
+      screen_checks.expect_true_screen(frame, player.app)
     }
   }
 }
