@@ -41,6 +41,15 @@ test "sailing moves on to the next boat, until none is left" {
   expect app.has_finished_sailing()
 }
 
+test "sailing skips a boat that has already sailed" {
+  var app = with_card(2)
+  app.cycle_boat(1)
+  app.sail()
+  app.cycle_boat(1)
+  app.sail()
+  expect app.boat == 2
+}
+
 test "undo takes back each move, and then the card" {
   var app = with_card(0)
   app.move_cursor(0, -1)

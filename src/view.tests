@@ -106,6 +106,25 @@ test "the arrows and hjkl both steer, and Enter and Space both sail" {
   expect drawn_on(player.press("u"), square_at(2, 7), 1) == `\1/`
 }
 
+test "each arrow and its letter move the cursor one square that way" {
+  (arrow, letter, column, row) =
+    each(("\x1b[D", "h", 1, 7), ("\x1b[B", "j", 2, 8), (up, "k", 2, 6), ("\x1b[C", "l", 3, 7))
+  var player = Player.new()
+  _ = player.press(each(arrow, letter))
+  expect player.app.cursor == square_at(column, row)
+}
+
+test "Backspace takes back a move too" {
+  var player = Player.new()
+  expect drawn_on(player.press("1k\r\x7f"), square_at(2, 7), 1) == `\1/`
+}
+
+test "a refusal stays on show until the cursor moves" {
+  var player = Player.new()
+  expect player.press("\r").contains("Pick a wind card first.")
+  expect player.press("k").contains("Your turn. Press 1 to 4")
+}
+
 test "Enter ends the turn after the last boat, and the master takes its time" {
   var player = Player.new()
   _ = player.press("3\r\r\r\r")
@@ -123,6 +142,36 @@ test "the player's keys do nothing in the master's turn, apart from hurrying it"
   _ = patient.press("3e")
   for _ in 0..60 { patient.wait(card_pause) }
   expect player.app.game == patient.app.game and player.app.is_players_turn()
+}
+
+test "no key plays for the master, or takes back what it has done, at any moment of its turn" {
+  var player = Player.new()
+  _ = player.press("3e")
+  while player.app.is_masters_turn() {
+    before = copy player.app
+    for key in [
+      "1",
+      "2",
+      "3",
+      "4",
+      "\t",
+      shift_tab,
+      "h",
+      "j",
+      "k",
+      "l",
+      up,
+      "u",
+      "\x7f",
+      "e",
+      "n",
+    ] {
+      _ = player.press(key)
+      expect player.app == before
+    }
+
+    player.wait(card_pause)
+  }
 }
 
 test "the selected card is marked in the hand and in the tide" {
@@ -165,6 +214,14 @@ test "q asks first if there's a game to lose" {
   expect not player.press("n").contains("Abandon") and not player.session.has_quit()
   _ = player.press("qy")
   expect player.session.has_quit()
+}
+
+test "q asks from the moment that the first turn ends, and until the game does" {
+  turns = each(0, 1, 31, 32)
+  var player = Player.new()
+  _ = player.press("1e\r".repeat(turns / 2) + "1e".repeat(turns % 2))
+  is_asked = player.press("q").contains("Abandon")
+  expect is_asked == (turns is 1 | 31) and player.session.has_quit() == not is_asked
 }
 
 test "the game ends with a verdict, and n deals another" {
