@@ -207,3 +207,15 @@ test "each side plays its own deck, and draws in place of the card that it playe
     }
   }
 }
+
+test "the cargo that's waiting at the start is the same upside down" (seed: u64) {
+  game = Game.new(seed)
+  for pier in Pier.all {
+    across = chart.pier_at(chart.opposite(pier.square)) else panic("the chart is symmetric")
+    expect game.waiting_cargo(across).square == chart.opposite(game.waiting_cargo(pier).square)
+  }
+}
+
+test "every bit of the seed counts toward the deal" {
+  expect Game.new(u64(1) << each(0..64)).cards != Game.new(0).cards
+}

@@ -44,6 +44,14 @@ test "--seed chooses the deal" {
   expect main() == 0 and Stdout.out.contains("987654")
 }
 
+test "without --seed the deal is random" {
+  run_as_written()
+  Random.below.answer_next(424242)
+  Stdin.after(1s, "\r" + "1e\r".repeat(16))
+  Stdin.after(2s, "q")
+  expect main() == 0 and Stdout.out.contains("424242")
+}
+
 test "a seed that isn't a whole number from 0 up is refused" {
   run_as_written()
   Env.arguments = ["--seed", each("-1", "gale", "18446744073709551616")]

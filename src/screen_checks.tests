@@ -29,6 +29,8 @@ fn Screen.words(self, row: Int, from: Int, to: Int) -> Text {
 }
 
 const greens: [Color; 4] = [:numbered(194), :numbered(158), :numbered(115), :numbered(79)]
+const side_colors: [Color; 2] = [:numbered(255), :numbered(124)]
+const selection_color: Color = :numbered(220)
 
 fn letter(pier: Pier) -> Text { pier.name.upper_ascii() }
 
@@ -64,7 +66,7 @@ fn destination_mark(app: App, square: Square, route: [Square]) -> Text {
   if app.game.stranding_threat(boat, square) is none { " {mark} " } else { " {mark}!" }
 }
 
-// Checks what's on each square, whether it's green, and whether it has the cursor.
+// Checks what's on each square, its color, and whether it has the cursor.
 fn expect_true_board(screen: Screen, app: App) {
   destinations = app.game.destinations(app.boat)
   route = app.game.route(app.boat, app.cursor) else []
@@ -72,9 +74,15 @@ fn expect_true_board(screen: Screen, app: App) {
   for square in 0..99 {
     var lines = ground_lines(app, square)
     if destinations.has(square) { lines.0 = destination_mark(app, square, route) }
-    if positions.find(square) is some(id) { lines = boat_lines(app, id) }
 
     (left, top) = (square % 11 * 5, 1 + square / 11 * 2)
+    if positions.find(square) is some(id) {
+      lines = boat_lines(app, id)
+      is_selected = app.is_players_turn() and id == app.boat
+      color = if is_selected { selection_color } else { side_colors[id / 3] }
+      expect screen.backgrounds[top][left + 2] == color
+    }
+
     drawn = (screen.text(top, left + 1, left + 4), screen.text(top + 1, left + 1, left + 4))
     expect (square, drawn) == (square, lines)
     is_green = screen.backgrounds[top].get(left) is some(color) and greens.has(color)
@@ -179,6 +187,7 @@ fn expect_true_panels(screen: Screen, app: App) {
   game = app.game
   expect screen.words(0, 30, 55) == "Round {game.turn / 2 + 1} of 16"
   expect List.filled_by(22, row => screen.words(row, 56, 80)) == sidebar_lines(app)
+  expect [screen.backgrounds[4][57], screen.backgrounds[9][57]] == side_colors
   for slot, card in game.hand(:player) {
     edge = if app.is_players_turn() and game.slot == slot { "┃" } else { "│" }
     expect screen.words(19, slot * 14, slot * 14 + 13).contains(" {slot + 1} ")
@@ -188,10 +197,17 @@ fn expect_true_panels(screen: Screen, app: App) {
   advice = screen.words(22, 0, 80)
   if not app.notice.is_empty() {
     expect advice == app.notice
+  } else if game.slot is none {
+    expect advice.contains(if app.is_players_turn() { "Press 1 to 4" } else { "studies the sky" })
   } else if app.is_masters_turn() and game.played.get(game.turn) is some(card) {
     expect advice == "The harbor master plays {title(card)}"
   } else if game.hindrance(app.boat) is none {
     expect advice == advice_line(app)
+  } else {
+    can_sail = [0, 1, 2].any(id => game.hindrance(id) is none)
+    expect advice.starts_with(
+      if can_sail { "Depth {game.depth(app.cursor)}. That boat" } else { "No boat is left" }
+    )
   }
 }
 

@@ -134,6 +134,7 @@ test "Enter ends the turn after the last boat, and the master takes its time" {
   for _ in 0..60 { player.wait(step_pause) }
   expect player.app.is_players_turn() and player.app.game.round() == 2
   expect player.press("").contains("~~~")
+  expect not player.press("1").contains("~~~")
 }
 
 test "the player's keys do nothing in the master's turn, apart from hurrying it" {
@@ -208,6 +209,26 @@ test "? shows the rules, and the game waits behind them" {
   expect player.press(each("\r", "?")).contains("studies the sky")
 }
 
+test "the page of rules has README.md's numbers" {
+  var player = Player.new()
+  page = player.press("?")
+  expect page.contains(`\1/ Skiff   needs depth 1, has speed 3, earns 2 points`)
+  expect page.contains(`\2/ Cutter  needs depth 2, has speed 2, earns 3 points`)
+  expect page.contains(`\3/ Barge   needs depth 3, has speed 1, earns 5 points`)
+  expect page.contains("in 16 rounds") and page.contains("for 2 turns")
+}
+
+test "before a card is played, the one that it will push out of the tide is dim" {
+  var player = Player.new()
+  _ = player.press("1e\r".repeat(2))
+  oldest = player.app.game.played[1].arrows()
+  dim = player.look().runs()[1].filter(run => run.style.dim)
+  expect dim.size == 1 and dim[0].text.trim() == oldest
+  expect player.app.game.played[2..].all(card => card.arrows() != oldest)
+  _ = player.press("1")
+  expect not player.look().runs()[1].any(run => run.style.dim)
+}
+
 test "q asks first if there's a game to lose" {
   var player = Player.new()
   expect player.press("1e\rq").contains("Abandon") and not player.session.has_quit()
@@ -228,7 +249,7 @@ test "the game ends with a verdict, and n deals another" {
   var player = Player.new(7)
   screen = player.press("1e\r".repeat(16))
   expect screen.contains("The harbor master wins, {player.app.game.score(:master)} to 0.")
-  expect screen.contains("--seed 7")
+  expect screen.contains("--seed 7") and screen.contains("Round 16 of 16")
   expect player.press("n").contains("Round 1 of 16") and player.app.game == App.new(8).game
 }
 
