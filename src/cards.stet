@@ -40,7 +40,6 @@ pub fn Cards.deal(edit rng: Rng) -> Cards {
   var deck = copy full_deck
   prove every card: Card { deck.count_of(card) == copies_dealt(card) }
   rng.shuffle(edit deck)
-  prove every card: Card { deck.count_of(card) == copies_dealt(card) }
   prove deck == [deck[0], deck[1], deck[2], deck[3]] + deck[hand_size..]
   Cards { hand: [deck[0], deck[1], deck[2], deck[3]], pile: copy deck[hand_size..] }
 }

@@ -26,8 +26,12 @@ proof fn moves_ignore_the_piles(game: Game, other: Game, slot: Slot) {
   [skiff, cutter, barge] = fleet.boats_of(game.mover())
   card_ignores_the_piles(game, other, slot)
   (a, b) = (Trial(game, slot), Trial(other, slot))
+
+  // The two trials still look alike after the barge's move,
   move_ignores_the_piles(a, b, barge)
   (c, d) = (a.with_best_move(barge), b.with_best_move(barge))
+
+  // and so after the cutter's and the skiff's.
   move_ignores_the_piles(c, d, cutter)
   move_ignores_the_piles(c.with_best_move(cutter), d.with_best_move(cutter), skiff)
 }
@@ -48,8 +52,6 @@ proof fn worth_ignores_the_piles(game: Game, other: Game, end: Game, other_end: 
   prove every id: BoatId {
     square_worth(end, game.boats[id], end.boats[id].square)
       == square_worth(other_end, other.boats[id], other_end.boats[id].square)
-  } by {
-    square_ignores_the_piles(end, other_end, game.boats[id], end.boats[id].square)
   }
 }
 
