@@ -19,8 +19,9 @@
 - The player goes first. The chart and the starting boats and cargo are the same upside down, and
   the first card of a game can't ground a boat.
 - Each side has its own 20 cards: two breezes, two winds and a gale in each direction. It holds four,
-  and draws one when its turn ends.
-- A pier always has cargo. It ships in turn to the three piers that aren't next to it, whoever loads.
+  and when its turn ends it draws one in place of the card that it played.
+- A pier always has cargo. It ships in turn, clockwise, to the three piers that aren't next to it,
+  whoever loads.
 - A boat may slip diagonally between two squares that it couldn't enter.
 - A gale strands its owner's boats too, and the turn that it's played in is the first that they miss.
   It doesn't strand a boat that was already aground.

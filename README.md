@@ -41,19 +41,41 @@ hands are face up. The higher score wins.
 - **Cargo.** A boat that stops on a square touching its pier delivers, and loads the cargo there.
 
 ## What's proved
-- A move is accepted just when the sailing rule allows it, under the latest card and the present
-  depths. A refused move changes nothing, and no boat sails twice in a turn.
-- Depths follow exactly from the seabed and the last three cards.
-- Selecting a card makes it the latest card, and the list of squares to highlight is exactly where
-  the selected boat may then sail. Drawing that list and the depths is only tested.
-- A score changes only when that side's boat stops at its cargo's pier, by that boat's points, and no
-  cargo stays aboard there to be paid for again. Which squares touch a pier is only tested.
-- Two boats never share a square.
-- A boat is stranded just when a gale grounds it, and each of its owner's turns shortens the wait.
-- Each turn has one card, ending it after that is never refused, and there are at most 32 turns.
-  That the cards last so long is only tested.
-- The master never draws a card while it plans, so it doesn't see what's coming.
+These hold for both sides alike.
+- **Sailing.** A move is accepted just when the sailing rule allows it, under the latest card and the
+  present depths. Each such move has a route that keeps the rule at every step, and no move that has
+  one is out of reach. A refused move changes nothing, no boat sails twice in a turn, and two boats
+  never share a square. That the route is a cheapest one is only tested.
+- **Depths** follow exactly from the seabed and the last three cards. The chart itself, with its
+  seabed, its piers and the starting squares, is only tested.
+- **Boats.** Each side always has a skiff, a cutter and a barge, with the numbers in the table above.
+- **Points.** Scores start at 0. One changes only when that side's boat stops on a square touching its
+  cargo's pier, by that boat's points, and no cargo stays aboard there to be paid for again.
+- **Cargo.** A boat keeps its cargo until it delivers, and then loads what was waiting. That pier puts
+  out cargo for the next of its three piers, and the other piers keep theirs.
+- **Stranding.** A boat is stranded, for two turns, just when a gale grounds it, and each of its
+  owner's turns shortens the wait.
+- **Cards.** Each side is dealt the same 20 cards. When its turn ends it draws in place of the one that
+  it played, and nothing else in either hand changes. No card is played more often than it was dealt,
+  and the cards last the game. The shuffle's use of the seed is only tested.
+- **Turns.** The sides alternate, the player first, for 16 turns each. A turn has one card, ending it
+  after that is never refused, and the next begins with no boat having sailed. Playing a card, sailing
+  and ending a turn can't crash in the rules themselves.
 
-The master's moves pass the same check as yours, at run time. These are only tested: that it always
-chooses a legal move and plays well, the routes and warnings that are drawn, the deal, the log, the
-verdict, the keys and the rest of the screen.
+These are about one side.
+- **The master** always comes up with a plan, and the rules accept its card and each of its moves. It
+  draws no card while it plans, and its plan is the same whatever order the piles are in. Playing
+  that plan out a step at a time is only tested, and each move is checked again at run time.
+- **Highlights.** Selecting a card makes it the latest card, and the list of squares to highlight is
+  exactly where the selected boat, which is always one of yours, may then sail.
+- **Warnings.** The check behind ! names a gale in the master's hand that would strand the boat on
+  that square. If it names none, no card that the master plays next will.
+- **Undo** goes back to the game as it was before the last move, or before the card, and never to an
+  earlier turn. Selecting a card takes back the turn's moves, points and cargo.
+
+## What's only tested
+No proof reaches the screen or the keys. Tests compare each square, the sidebar, the hand and the
+advice with the game, at every step of whole games and after random keys. Others cover each key, that
+none of them acts for the master, that a stranding goes when its card is taken back, the log, the
+verdict, the page of rules, and that the master beats a careless player. A script plays a whole game
+through the built program.
