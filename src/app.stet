@@ -38,6 +38,12 @@ pub type App {
   // Nothing that the player can go back to is from an earlier turn.
   claim @turn_start.slot is none and @turn_start.turn == @game.turn
   claim every entry in @before_moves { entry.0.turn == @game.turn }
+  // The start of a turn is the game as it was before the card, and stays so until the turn ends.
+  claim if @game.slot is none { @game == @turn_start }
+  claim every method except [finish_masters_turn] {
+    if @game.turn == old @game.turn { @turn_start == old @turn_start }
+  }
+  claim every entry in @before_moves { entry.0.slot is not none }
   // The player can only select their own boats.
   claim @game.boats[@boat].side is :player
   claim every entry in @before_moves { @game.boats[entry.1].side is :player }
