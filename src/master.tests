@@ -51,6 +51,37 @@ test "the master plays a gale that strands a barge" {
   expect game.boats[2].stranded_turns == 2
 }
 
+// Returns the master's best score under the card that's blowing, by trying every order of
+// deliveries.
+fn best_score(game: Game) -> Int {
+  var best = Int(game.score(:master))
+  for id in fleet.boats_of(:master) {
+    for to in game.destinations(id) {
+      if not fleet.is_berth(to, game.boats[id].bound_for) { continue }
+      var next = copy game
+      next.sail(id, to)
+      best = max(best, best_score(next))
+    }
+  }
+
+  best
+}
+
+test "the master takes a win that's there in its last turn" {
+  var game = Game.new(each(50, 170, 183))
+  while game.turn < 31 { follow(edit game, plan_turn(game)) }
+
+  var best = 0
+  for slot in 0..cards.hand_size {
+    var trial = copy game
+    trial.play(slot)
+    best = max(best, best_score(trial))
+  }
+
+  follow(edit game, plan_turn(game))
+  expect game.score(:master) == best > game.score(:player)
+}
+
 test "every pier can be reached from all the water" {
   kind = each(Kind.all)
   pier = each(Pier.all)
