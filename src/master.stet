@@ -75,6 +75,11 @@ fn Trial.with_best_move(take self, id: BoatId) -> Trial {
   claim terminates
   claim result.moves.size <= old @moves.size + 1
 
+  // In the game's last turn, a boat that can reach its pier delivers.
+  claim if old @game.turn == 31 and can_deliver(old @game, id) {
+    result.game.score(:master) == (old @game).score(:master) + old @game.boats[id].kind.points
+  }
+
   if best_square(@game, id) is some(to) {
     move = Move { boat: id, to }
     @game = after_move(@game, move) else panic("a boat can sail to any of its destinations")
@@ -82,6 +87,12 @@ fn Trial.with_best_move(take self, id: BoatId) -> Trial {
   }
 
   self
+}
+
+spec fn can_deliver(game: Game, id: BoatId) -> Bool {
+  any square: Square {
+    game.may_sail(id, square) and fleet.is_berth(square, game.boats[id].bound_for)
+  }
 }
 
 fn best_square(game: Game, id: BoatId) -> Square? {

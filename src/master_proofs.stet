@@ -1,5 +1,17 @@
-// Follows the master's planning, a step at a time, through two games that look alike.
+// Follows the master's planning a step at a time: through the game's last turn, and through two
+// games that look alike.
 part of master
+
+// Nothing comes after the last turn, so the master gives up no points in it. No other card would
+// have earned it more, and nor would any one move under any card.
+pub proof fn last_turn_is_for_points(game: Game, slot: Slot, move: Move) {
+  require game.turn == 31 and game.slot is none
+
+  spec plan = plan_turn(game)
+  claim outcome(game, plan.slot, plan.moves) is some(end)
+    and end.score(:master) >= best_moves(game, slot).game.score(:master)
+    and if outcome(game, slot, [move]) is some(other) { end.score(:master) >= other.score(:master) }
+}
 
 // The master knows nothing that the player can't see: the order of the piles can't change its plan.
 pub proof fn plan_ignores_the_piles(game: Game, other: Game) {
