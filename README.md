@@ -66,6 +66,9 @@ These are about one side.
 - **The master** always comes up with a plan, and the rules accept its card and each of its moves. It
   draws no card while it plans, and its plan is the same whatever order the piles are in. Playing
   that plan out a step at a time is only tested, and each move is checked again at run time.
+- **The master's last turn** is played for points. It takes its barge, cutter and skiff in that order,
+  and each delivers if it can reach its pier. No other card would earn it more that way, and nor would
+  any single move. It can still miss a delivery that needs one of its own boats moved out of the way.
 - **Highlights.** Selecting a card makes it the latest card, and the list of squares to highlight is
   exactly where the selected boat, which is always one of yours, may then sail.
 - **Warnings.** The check behind ! names a gale in the master's hand that would strand the boat on

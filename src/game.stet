@@ -118,6 +118,7 @@ pub fn Game.mover(self) -> Side {
   if @turn % 2 == 0 { :player } else { :master }
 }
 
+pub fn Game.is_last_turn(self) -> Bool { @turn == turns - 1 }
 pub fn Game.round(self) -> Int { min(@turn / 2 + 1, rounds) }
 pub fn Game.score(self, side: Side) -> Size { @scores[Int(side)] }
 pub fn Game.hand(self, side: Side) -> [Card; cards.hand_size] { @cards[Int(side)].hand }

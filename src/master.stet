@@ -95,8 +95,14 @@ spec fn can_deliver(game: Game, id: BoatId) -> Bool {
   }
 }
 
+// In the last turn a boat only sails to deliver, so that it can't get in another's way for nothing.
 fn best_square(game: Game, id: BoatId) -> Square? {
-  game.destinations(id).max_by(square => square_worth(game, game.boats[id], square))
+  (boat, squares) = (game.boats[id], game.destinations(id))
+  if game.is_last_turn() {
+    return squares.first_where(square => fleet.is_berth(square, boat.bound_for))
+  }
+
+  squares.max_by(square => square_worth(game, boat, square))
 }
 
 // The barge goes first, since it earns the most and has the fewest squares to choose from.
@@ -116,12 +122,16 @@ fn plan_with(game: Game, slot: Slot) -> (Plan, Int) {
   claim outcome(game, result.0.slot, result.0.moves) is not none
 
   trial = best_moves(game, slot)
+  plan = Plan { slot, moves: trial.moves }
+
+  // No turn follows the last, so only the score counts then.
+  if game.is_last_turn() { return (plan, trial.game.score(game.mover())) }
   var worth = turn_worth(game, trial.game)
 
   // A gale is worth keeping for a better chance, until the last few rounds.
   is_early = game.round() < rules.rounds - 2
   if is_early and game.hand(game.mover())[slot].strength is :gale { worth -= gale_reserve }
-  (Plan { slot, moves: trial.moves }, worth)
+  (plan, worth)
 }
 
 // Returns what the mover's squares are worth, and how much more the tide costs the rival.

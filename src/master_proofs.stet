@@ -11,6 +11,31 @@ pub proof fn last_turn_is_for_points(game: Game, slot: Slot, move: Move) {
   claim outcome(game, plan.slot, plan.moves) is some(end)
     and end.score(:master) >= best_moves(game, slot).game.score(:master)
     and if outcome(game, slot, [move]) is some(other) { end.score(:master) >= other.score(:master) }
+
+  if outcome(game, slot, [move]) is some(other) { no_move_beats_the_best(game, slot, move, other) }
+}
+
+proof fn no_move_beats_the_best(game: Game, slot: Slot, move: Move, other: Game) {
+  require game.turn == 31 and game.slot is none, outcome(game, slot, [move]) == other
+  claim best_moves(game, slot).game.score(:master) >= other.score(:master)
+
+  start = Trial(game, slot)
+  prove outcome(game, slot, []) == start.game
+  prove after_move(start.game, move) == other
+
+  // Until a boat delivers nothing moves, and each boat earns more than those that go after it.
+  after_barge = start.with_best_move(5)
+  after_cutter = after_barge.with_best_move(4)
+  prove best_moves(game, slot) == after_cutter.with_best_move(3)
+  only_deliveries(start, 5)
+  only_deliveries(after_barge, 4)
+  only_deliveries(after_cutter, 3)
+}
+
+proof fn only_deliveries(trial: Trial, id: BoatId) {
+  require trial.game.turn == 31, trial.moves.size < 3
+  claim trial.with_best_move(id).game.turn == 31
+  claim can_deliver(trial.game, id) or trial.with_best_move(id) == trial
 }
 
 // The master knows nothing that the player can't see: the order of the piles can't change its plan.
