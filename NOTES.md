@@ -5,6 +5,18 @@
   tide for three turns, of which one is the rival's. So a gale also holds the boats that it grounds
   for two of their owner's turns, even if the water comes back. Is that extra rule wanted?
 - "Each move three boats" is read as all three in every turn, under one card.
+- Should a gale strand a boat that it didn't blow the water away from? Today it does, when the water
+  falls because the oldest card leaves the tide. After ↑↑↑ ↓ ←←←, a →→→ strands a barge on the square
+  southwest of pier B, though that gale raises the water there. About 1 stranding in 25 is of a boat
+  whose water the gale doesn't lower. The other choice is to leave such a boat merely aground.
+- Should a boat show that it's in danger where it stands? It covers its square's !, so only the advice
+  line warns, while the cursor is on it. Ending the turn with e gives no warning.
+- Should ! still show in round 16? The gale would strand the boat, but that costs nothing any more, so
+  the warning could talk a player out of a last delivery. Today it shows.
+- Should the game pause while the terminal is too small? Today the master and the keys carry on behind
+  "Please enlarge the terminal", so a turn can be ended unseen.
+- Should the master search every order of moves in its last turn? It sails barge, cutter and skiff in
+  that order, and in about 1 close game in 150 it misses points because they block each other.
 
 ## What must always hold
 1. A boat moves only through squares at least as deep as it needs, and never straight into the wind.
@@ -27,6 +39,7 @@
   It doesn't strand a boat that was already aground.
 - Nothing is final until the turn ends. Selecting a card, even the same one, takes back the turn's
   moves.
+- In its last turn the master plays only for points, and leaves a boat where it is unless it delivers.
 - Equal scores are a draw, and cargo that's still aboard earns nothing.
 - A game isn't saved, so q asks first once a turn has been played. After a game, n deals the next
   seed.

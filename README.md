@@ -37,7 +37,7 @@ hands are face up. The higher score wins.
   to, lowers it as much at the other, and slopes evenly in between. The sum is rounded to the nearest
   whole number, with halves away from zero, and added to the square's depth in a calm.
 - **Stranding.** A boat with too little water is aground, and can't move until the water is back. If
-  a gale took the water from under it, it also misses its owner's next two turns.
+  it runs aground as a gale is played, it also misses its owner's next two turns.
 - **Cargo.** A boat that stops on a square touching its pier delivers, and loads the cargo there.
 
 ## What's proved
@@ -53,8 +53,9 @@ These hold for both sides alike.
   cargo's pier, by that boat's points, and no cargo stays aboard there to be paid for again.
 - **Cargo.** A boat keeps its cargo until it delivers, and then loads what was waiting. That pier puts
   out cargo for the next of its three piers, and the other piers keep theirs.
-- **Stranding.** A boat is stranded, for two turns, just when a gale grounds it, and each of its
-  owner's turns shortens the wait.
+- **Stranding.** A boat is stranded, for two turns, just when it's afloat before a gale is played and
+  aground after, even if the water fell because an older card left the tide. Each of its owner's turns
+  shortens the wait.
 - **Cards.** Each side is dealt the same 20 cards. When its turn ends it draws in place of the one that
   it played, and nothing else in either hand changes. No card is played more often than it was dealt,
   and the cards last the game. The shuffle's use of the seed is only tested.
@@ -68,11 +69,13 @@ These are about one side.
   that plan out a step at a time is only tested, and each move is checked again at run time.
 - **The master's last turn** is played for points. It takes its barge, cutter and skiff in that order,
   and each delivers if it can reach its pier. No other card would earn it more that way, and nor would
-  any single move. It can still miss a delivery that needs one of its own boats moved out of the way.
+  any single move. It can still miss a delivery when its own boats are in each other's way.
 - **Highlights.** Selecting a card makes it the latest card, and the list of squares to highlight is
   exactly where the selected boat, which is always one of yours, may then sail.
 - **Warnings.** The check behind ! names a gale in the master's hand that would strand the boat on
-  that square. If it names none, no card that the master plays next will.
+  that square. If it names none, no card that the master plays next will, though a lesser wind may
+  still ground the boat. A boat hides the ! on its own square, so put the cursor there and read the
+  advice.
 - **Undo** goes back to the game as it was before the last move, or before the card, and never to an
   earlier turn. Selecting a card takes back the turn's moves, points and cargo.
 
@@ -80,5 +83,5 @@ These are about one side.
 No proof reaches the screen or the keys. Tests compare each square, the sidebar, the hand and the
 advice with the game, at every step of whole games and after random keys. Others cover each key, that
 none of them acts for the master, that a stranding goes when its card is taken back, the log, the
-verdict, the page of rules, and that the master beats a careless player. A script plays a whole game
-through the built program.
+verdict, the page of rules, and that the master beats a careless player. Nothing is proved about how
+well it plays before its last turn. A script plays a whole game through the built program.
