@@ -29,6 +29,11 @@ fn Player.wait(edit self, time: Duration) {
   _ = @look()
 }
 
+fn Player.resize(edit self, columns: Int, rows: Int) -> Text {
+  @session.resize((columns, rows))
+  @look().text()
+}
+
 // Returns the three middle characters of one of a square's two lines.
 fn drawn_on(screen: Str, square: Square, line: Int) -> Text {
   chars = screen.lines()[1 + chart.row_of(square) * 2 + line].pad_end(80).char_list()
@@ -200,6 +205,27 @@ test "a screen of any size can be drawn, and a small one says so" (columns: u8, 
   if columns >= 30 and rows >= 2 {
     expect screen.contains("enlarge") == (columns < 80 or rows < 24)
   }
+}
+
+test "keys do nothing while the terminal is too small, then or later" {
+  var player = Player.new(7)
+  before = player.press("")
+  _ = player.resize(60, 20)
+  expect player.press("1e\r").contains("Please enlarge the terminal")
+  player.wait(5s)
+  screen = player.resize(80, 24)
+  expect screen.contains("Round 1 of 16") and screen.contains("calm") and not screen.contains("┃")
+  expect screen == before
+}
+
+test "the master waits while the terminal is too small, and then plays on" {
+  var player = Player.new(7)
+  before = player.press("1e")
+  _ = player.resize(60, 20)
+  for _ in 0..50 { player.wait(100ms) }
+  expect player.resize(80, 24) == before and before.contains("studies the sky")
+  for _ in 0..60 { player.wait(card_pause) }
+  expect player.app.is_players_turn() and player.app.game.round() == 2
 }
 
 test "? shows the rules, and the game waits behind them" {
