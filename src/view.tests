@@ -228,6 +228,47 @@ test "the master waits while the terminal is too small, and then plays on" {
   expect player.app.is_players_turn() and player.app.game.round() == 2
 }
 
+// Every key of a plain keyboard, apart from q and Ctrl-C.
+fn keys_that_dont_quit() -> List<Text> {
+  typed =
+    List.filled_by(128, code => "{Char(u8(code))}").filter(key => key != "q" and key != "\x03")
+  typed + [up, "\x1b[B", "\x1b[C", "\x1b[D", shift_tab]
+}
+
+test "on any page and at any stage, nothing changes while the terminal is too small" {
+  var player = Player.new()
+  _ = player.press(each("", "1", "1k\r", "3\r\r\r", "1e", "?", "1e?", "1e\r".repeat(16)))
+  for _ in 0..each(0, 1, 3) { player.wait(card_pause) }
+  (app, screen) = (copy player.app, player.look().text())
+
+  // The first key and the master's next step are already due when the new size is seen.
+  player.session.resize(each((79, 24), (80, 23), (200, 5), (0, 0)))
+  for key in keys_that_dont_quit() {
+    player.session.advance(card_pause)
+    _ = player.press(key)
+    expect (key, player.app == app) == (key, true)
+  }
+
+  expect player.resize(80, 24) == screen and player.app == app
+}
+
+test "quitting works as usual while the terminal is too small" {
+  turns = each(0, 1, 2, 32)
+  var player = Player.new()
+  _ = player.press("1e\r".repeat(turns / 2) + "1e".repeat(turns % 2))
+  before = copy player.app
+  _ = player.resize(60, 20)
+  if turns is 1 | 2 {
+    expect player.press("q").contains("Abandon") and not player.session.has_quit()
+    expect not player.press(each("n", "\x1b")).contains("Abandon")
+    player.wait(5s)
+    expect player.app == before
+  }
+
+  _ = player.press(each(if turns is 1 | 2 { "qy" } else { "q" }, "\x03"))
+  expect player.session.has_quit()
+}
+
 test "? shows the rules, and the game waits behind them" {
   var player = Player.new()
   expect player.press("1e?").contains("the master's gale could strand it.")
