@@ -13,8 +13,6 @@
   line warns, while the cursor is on it. Ending the turn with e gives no warning.
 - Should ! still show in round 16? The gale would strand the boat, but that costs nothing any more, so
   the warning could talk a player out of a last delivery. Today it shows.
-- Should the game pause while the terminal is too small? Today the master and the keys carry on behind
-  "Please enlarge the terminal", so a turn can be ended unseen.
 - Should the master search every order of moves in its last turn? It sails barge, cutter and skiff in
   that order, and in about 1 close game in 150 it misses points because they block each other.
 
@@ -26,6 +24,7 @@
 5. Two boats never share a square, and no boat sails twice in a turn.
 6. The harbor master plays by my rules, and knows nothing that I can't see.
 7. I can always finish my turn, and the game ends after both of us have had as many.
+8. Nothing in the game changes while the terminal is too small to show it.
 
 ## Other rules
 - The player goes first. The chart and the starting boats and cargo are the same upside down, and

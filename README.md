@@ -18,6 +18,8 @@ also pushes the water out from under someone else.
 | e | End the turn, and leave the other boats where they are. |
 | ?, q | Show the rules, or quit. |
 
+While the terminal is too small the game pauses, and only quitting works.
+
 ## Rules
 In each of 16 rounds you play one card and sail each of your boats, and then the master does. Both
 hands are face up. The higher score wins.
@@ -82,6 +84,6 @@ These are about one side.
 ## What's only tested
 No proof reaches the screen or the keys. Tests compare each square, the sidebar, the hand and the
 advice with the game, at every step of whole games and after random keys. Others cover each key, that
-none of them acts for the master, that a stranding goes when its card is taken back, the log, the
+none of them acts for the master or while the terminal is too small, that a stranding goes when its card is taken back, the log, the
 verdict, the page of rules, and that the master beats a careless player. Nothing is proved about how
 well it plays before its last turn. A script plays a whole game through the built program.

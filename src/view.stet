@@ -18,7 +18,10 @@ table Arrow | key: Key | letter: Char | dx: Int | dy: Int {
 }
 
 // This runs again after every key or timer, so change the state only inside a handler.
-pub fn show(edit app: App) {
+//
+// `size` is the terminal's columns and rows just now. `ui.with_size` wouldn't do, since a timer
+// that falls due along with a resize still sees the old size there.
+pub fn show(edit app: App, size: (Int, Int)) {
   ui.canvas(
     (edit frame) => put_centered(
       edit frame,
@@ -26,11 +29,13 @@ pub fn show(edit app: App) {
     )
   )
   match app.page {
+    :quit_question => quit_dialog(edit app)
+    // With no room to show the game, it has no keys and no timers.
+    _ if not has_room(size) => {}
     :lagoon => lagoon(edit app)
     :rules => if is_confirmed() or ui.is_pressed(:escape) or ui.is_pressed(:char('?')) {
       app.page = :lagoon
     }
-    :quit_question => quit_dialog(edit app)
   }
 
   if ui.is_pressed(:char('q')) {
@@ -72,8 +77,10 @@ fn ending(edit app: App) {
   })
 }
 
+fn has_room(size: (Int, Int)) -> Bool { size.0 >= panels.width and size.1 >= panels.height }
+
 fn put_centered(edit frame: Frame, screen: Frame) {
-  if frame.columns < screen.columns or frame.rows < screen.rows {
+  if not has_room((frame.columns, frame.rows)) {
     frame.put(0, 0, "Please enlarge the terminal", Style {})
     frame.put(0, 1, "to {screen.columns} by {screen.rows}.", Style {})
   } else {

@@ -8,7 +8,7 @@ import ./screen_checks
 const up = "\x1b[A"
 const shift_tab = "\x1b[Z"
 
-type Player { app: App, session: ui.Session }
+type Player { app: App, session: ui.Session, size: (Int, Int) = (80, 24) }
 
 // With seed 0 the player holds a north wind, a west gale, a west breeze and a south wind.
 fn Player.new(seed: u64 = 0) -> Player {
@@ -16,7 +16,7 @@ fn Player.new(seed: u64 = 0) -> Player {
 }
 
 fn Player.look(edit self) -> Frame {
-  @session.render((edit provider) => with ui.View = edit provider { show(edit @app) })
+  @session.render((edit provider) => with ui.View = edit provider { show(edit @app, @size) })
 }
 
 fn Player.press(edit self, keys: Str) -> Text {
@@ -29,8 +29,13 @@ fn Player.wait(edit self, time: Duration) {
   _ = @look()
 }
 
+fn Player.set_size(edit self, size: (Int, Int)) {
+  @size = size
+  @session.resize(size)
+}
+
 fn Player.resize(edit self, columns: Int, rows: Int) -> Text {
-  @session.resize((columns, rows))
+  @set_size((columns, rows))
   @look().text()
 }
 
@@ -199,7 +204,7 @@ test "the advice says what Enter would do" {
 
 test "a screen of any size can be drawn, and a small one says so" (columns: u8, rows: u8) {
   var player = Player.new()
-  player.session.resize((Int(columns), Int(rows)))
+  player.set_size((Int(columns), Int(rows)))
   screen = player.press("1")
   expect screen.contains("Round 1 of 16") == (columns >= 80 and rows >= 24)
   if columns >= 30 and rows >= 2 {
@@ -242,7 +247,7 @@ test "on any page and at any stage, nothing changes while the terminal is too sm
   (app, screen) = (copy player.app, player.look().text())
 
   // The first key and the master's next step are already due when the new size is seen.
-  player.session.resize(each((79, 24), (80, 23), (200, 5), (0, 0)))
+  player.set_size(each((79, 24), (80, 23), (200, 5), (0, 0)))
   for key in keys_that_dont_quit() {
     player.session.advance(card_pause)
     _ = player.press(key)

@@ -1,6 +1,7 @@
 // Types into the built program, PROGRAM, on a terminal of its own, and checks what it draws.
 //
-// It plays a whole game, in which the player leaves the boats where they are.
+// It plays a whole game, in which the player leaves the boats where they are, and once types while
+// the terminal is too small.
 import exec
 import net
 import settings
@@ -13,6 +14,11 @@ fn wait_for(terminal: net.Conn, edit screen: tui.Pane, text: Str) {
     output = tasks.limit_waits(10s, () => terminal.next()) catch _ { none }
     _ = screen.push(output else panic("it didn't show {text}, but {screen.frame(0).text()}"))
   }
+}
+
+fn resize(terminal: net.Conn, edit screen: tui.Pane, columns: tui.Dimension, rows: tui.Dimension) {
+  screen.resize(columns, rows)
+  if Exec.resize(terminal, rows, columns) is not :done { panic("it couldn't be resized") }
 }
 
 fn main() {
@@ -31,6 +37,14 @@ fn main() {
   wait_for(terminal, edit screen, "Press Enter to set sail")
   terminal.add("\r2".bytes)
   wait_for(terminal, edit screen, "High in the")
+
+  // Nothing shows that these keys have been read, so give them a moment.
+  resize(terminal, edit screen, 60, 20)
+  wait_for(terminal, edit screen, "Please enlarge the terminal")
+  terminal.add("1e\r".bytes)
+  _ = tasks.sleep(2s)
+  resize(terminal, edit screen, 80, 24)
+  wait_for(terminal, edit screen, "┏━ 2 ━")
 
   // The master's first turn runs on the real clock, and Enter hurries the rest.
   terminal.add("e".bytes)
