@@ -230,3 +230,19 @@ test "the log tells of a stranding" {
   app.finish_masters_turn()
   expect app.log()[..3] == ["You play Wind ↑↑", "Master plays Gale →→→", " Your barge stranded!"]
 }
+
+test "the log has no stranding for a boat that a gale blows the water toward" {
+  var app = App.new(188)
+  for _ in 0..3 {
+    app.select_card(0)
+    app.end_turn()
+    app.finish_masters_turn()
+  }
+
+  barge = fleet.boats_of(:master)[2]
+  expect app.game.is_afloat(barge) and chart.column_of(app.game.boats[barge].square) < 5
+  gale = app.game.hand(:player).find_where(card => card.arrows() == "←←←")
+  app.select_card(gale else panic("the player holds that gale"))
+  expect not app.game.is_afloat(barge) and app.game.boats[barge].stranded_turns == 0
+  expect app.log().last() == "You play Gale ←←←"
+}

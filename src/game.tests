@@ -2,6 +2,7 @@ import ./chart { square_at }
 import ./wind { Direction, Strength }
 
 const my_skiff = 0
+const my_cutter = 1
 const my_barge = 2
 const their_cutter = 4
 const their_barge = 5
@@ -143,6 +144,32 @@ test "a gale doesn't strand a boat that was already aground" {
   game.boats[their_barge].square = square_at(10, 2)
   game.blow(card(:west, :gale))
   expect game.boats[their_barge].stranded_turns == 0
+}
+
+// Moves a boat, and plays a gale after these cards. Returns the boat's depth before and after, and
+// how many turns it's stranded for.
+fn meet_gale(played: [Card], id: BoatId, square: Square, direction: Direction) -> (Int, Int, Int) {
+  gale = card(direction, :gale)
+  var game = dealt([], [gale])
+  (game.played, game.turn) = (copy played, played.size)
+  game.boats[id].square = square
+  before = game.depth(square)
+  game.blow(gale) catch _ { panic("it's the master's turn") }
+  (before, game.depth(square), game.boats[id].stranded_turns)
+}
+
+test "a gale doesn't strand a boat that it blows the water toward" {
+  played = [card(:north, :gale), card(:south, :wind), card(:east, :wind)]
+  expect meet_gale(played, each(my_barge, their_barge), square_at(3, 2), :west) == (3, 2, 0)
+}
+
+test "a gale doesn't strand a boat in the middle row" {
+  played = [card(:west, :breeze), card(:east, :gale), card(:south, :breeze)]
+  expect meet_gale(played, each(my_cutter, their_cutter), square_at(2, 4), :north) == (2, 1, 0)
+}
+
+test "a gale strands a boat in the half that it blows away from" {
+  expect meet_gale([card(:east, :wind)], my_barge, square_at(1, 4), :east) == (3, 1, 2)
 }
 
 test "any game can be played to its end, which is after sixteen turns each" (seed: u64) {
