@@ -200,8 +200,16 @@ test "the log names the boat, its owner and the pier in each delivery and strand
     expected.push("{actor} {start.hand(start.mover())[plan.slot].title()}")
     for id, boat in start.boats {
       name = " {["Your", "Rival"][id / 3]} {["skiff", "cutter", "barge"][id % 3]}"
-      is_gale = start.hand(start.mover())[plan.slot].strength is :gale
-      if is_gale and start.is_afloat(id) and not struck.is_afloat(id) {
+      (column, row) = (boat.square % 11 + 1, boat.square / 11 + 1)
+      is_exposed = match start.hand(start.mover())[plan.slot].arrows() {
+        "→→→" => column <= 5
+        "←←←" => column >= 7
+        "↓↓↓" => row <= 4
+        "↑↑↑" => row >= 6
+        else => false
+      }
+
+      if is_exposed and start.is_afloat(id) and not struck.is_afloat(id) {
         expected.push("{name} stranded!")
       }
 

@@ -169,11 +169,19 @@ pub fn Game.play(edit self, slot: Slot) {
     @boats[id] == Boat { ..old @boats[id], stranded_turns: @boats[id].stranded_turns }
   }
 
-  // A boat is stranded just when a gale takes the water from under it.
+  // A boat is stranded just when it runs aground as a gale is played, in the half of the chart that
+  // the gale blows away from.
   claim every id: BoatId {
-    is_gale = succeeds and @played.last() is some(card) and card.strength is :gale
-    is_struck = is_gale and (old self).is_afloat(id) and not @is_afloat(id)
+    is_exposed = succeeds and @played.last() is some(card) and can_strand(card, @boats[id].square)
+    is_struck = is_exposed and (old self).is_afloat(id) and not @is_afloat(id)
     @boats[id].stranded_turns == if is_struck { 2 } else { old @boats[id].stranded_turns }
+  }
+
+  // No boat loses a turn to a card that raises its water, or leaves it as it is.
+  claim every id: BoatId {
+    if @boats[id].stranded_turns != old @boats[id].stranded_turns {
+      @played.last() is some(card) and wind.lift(card, @boats[id].square) < 0
+    }
   }
 
   if @is_over() { fail Refusal.game_over }
@@ -186,6 +194,17 @@ pub fn Game.play(edit self, slot: Slot) {
   if card.strength is :gale {
     after = Tide.after(@played)
     for edit boat in @boats { boat = after_gale(boat, before, after) }
+  }
+}
+
+// The rule for where a card can strand a boat. Columns and rows count from 1 here.
+spec fn can_strand(card: Card, square: Square) -> Bool {
+  (column, row) = (square % 11 + 1, square / 11 + 1)
+  card.strength is :gale and match card.direction {
+    :east => 1 <= column <= 5
+    :west => 7 <= column <= 11
+    :south => 1 <= row <= 4
+    :north => 6 <= row <= 9
   }
 }
 

@@ -57,7 +57,7 @@ pub fn Tide.depth(self, square: Square) -> Int {
 
 // How far one card raises the water on a square, in twentieths: by its force at the shore that it
 // blows to, by as much less at the other shore, and evenly in between.
-spec fn lift(card: Card, square: Square) -> Int {
+pub spec fn lift(card: Card, square: Square) -> Int {
   column = square % 11
   row = square / 11
   slope = match card.direction {
