@@ -5,10 +5,6 @@
   tide for three turns, of which one is the rival's. So a gale also holds the boats that it grounds
   for two of their owner's turns, even if the water comes back. Is that extra rule wanted?
 - "Each move three boats" is read as all three in every turn, under one card.
-- Should a gale strand a boat that it didn't blow the water away from? Today it does, when the water
-  falls because the oldest card leaves the tide. After ↑↑↑ ↓ ←←←, a →→→ strands a barge on the square
-  southwest of pier B, though that gale raises the water there. About 1 stranding in 25 is of a boat
-  whose water the gale doesn't lower. The other choice is to leave such a boat merely aground.
 - Should a boat show that it's in danger where it stands? It covers its square's !, so only the advice
   line warns, while the cursor is on it. Ending the turn with e gives no warning.
 - Should ! still show in round 16? The gale would strand the boat, but that costs nothing any more, so
@@ -25,6 +21,7 @@
 6. The harbor master plays by my rules, and knows nothing that I can't see.
 7. I can always finish my turn, and the game ends after both of us have had as many.
 8. Nothing in the game changes while the terminal is too small to show it.
+9. A gale strands only boats that it blows the water away from.
 
 ## Other rules
 - The player goes first. The chart and the starting boats and cargo are the same upside down, and

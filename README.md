@@ -39,7 +39,9 @@ hands are face up. The higher score wins.
   to, lowers it as much at the other, and slopes evenly in between. The sum is rounded to the nearest
   whole number, with halves away from zero, and added to the square's depth in a calm.
 - **Stranding.** A boat with too little water is aground, and can't move until the water is back. If
-  it runs aground as a gale is played, it also misses its owner's next two turns.
+  it runs aground as a gale is played, in the half that the gale blows away from, it also misses its
+  owner's next two turns. That's columns 1 to 5 for →→→, columns 7 to 11 for ←←←, rows 1 to 4 for ↓↓↓
+  and rows 6 to 9 for ↑↑↑, counting from the top left.
 - **Cargo.** A boat that stops on a square touching its pier delivers, and loads the cargo there.
 
 ## What's proved
@@ -56,8 +58,9 @@ These hold for both sides alike.
 - **Cargo.** A boat keeps its cargo until it delivers, and then loads what was waiting. That pier puts
   out cargo for the next of its three piers, and the other piers keep theirs.
 - **Stranding.** A boat is stranded, for two turns, just when it's afloat before a gale is played and
-  aground after, even if the water fell because an older card left the tide. Each of its owner's turns
-  shortens the wait.
+  aground after, and is in the half that the gale blows away from. No card strands a boat whose water
+  it doesn't lower, though an older card that leaves the tide may do part of the work. Each of its
+  owner's turns shortens the wait.
 - **Cards.** Each side is dealt the same 20 cards. When its turn ends it draws in place of the one that
   it played, and nothing else in either hand changes. No card is played more often than it was dealt,
   and the cards last the game. The shuffle's use of the seed is only tested.

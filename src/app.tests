@@ -241,14 +241,22 @@ test "the log tells of a stranding" {
 
 test "the log has no stranding for a boat that a gale blows the water toward" {
   var app = App.new(188)
-  for _ in 0..3 {
+  for _ in 0..2 {
     app.select_card(0)
     app.end_turn()
     app.finish_masters_turn()
   }
 
+  // In round 3 the master is made to leave its barge in the west.
   barge = fleet.boats_of(:master)[2]
-  expect app.game.is_afloat(barge) and chart.column_of(app.game.boats[barge].square) < 5
+  app.select_card(0)
+  app.end_turn()
+  app.select_card(1)
+  app.game.sail(barge, chart.square_at(3, 2))
+  app.end_turn()
+  expect app.game.played[3..].map(card => card.arrows()) == ["↑↑↑", "↓↓", "→→"]
+  expect app.game.is_afloat(barge)
+
   gale = app.game.hand(:player).find_where(card => card.arrows() == "←←←")
   app.select_card(gale else panic("the player holds that gale"))
   expect not app.game.is_afloat(barge) and app.game.boats[barge].stranded_turns == 0

@@ -155,7 +155,7 @@ pub fn Game.is_afloat(self, id: BoatId) -> Bool {
 // Returns where the cargo that's waiting on a pier has to go.
 pub fn Game.waiting_cargo(self, pier: Pier) -> Pier { fleet.destination(pier, @lanes[Int(pier)]) }
 
-// Begins the turn with a card from the mover's hand. A gale strands each boat that it grounds.
+// Begins the turn with a card from the mover's hand. A gale may strand boats of either side.
 pub fn Game.play(edit self, slot: Slot) {
   claim never panics
   claim succeeds == (not (old self).is_over() and old @slot is none)
@@ -193,7 +193,7 @@ pub fn Game.play(edit self, slot: Slot) {
   @slot = slot
   if card.strength is :gale {
     after = Tide.after(@played)
-    for edit boat in @boats { boat = after_gale(boat, before, after) }
+    for edit boat in @boats { boat = after_gale(boat, card, before, after) }
   }
 }
 
@@ -208,15 +208,21 @@ spec fn can_strand(card: Card, square: Square) -> Bool {
   }
 }
 
-fn after_gale(boat: Boat, before: Tide, after: Tide) -> Boat {
-  is_grounded = after.depth(boat.square) < boat.kind.draft <= before.depth(boat.square)
-  if is_grounded { Boat { ..boat, stranded_turns: fleet.stranding_turns } } else { boat }
+fn after_gale(boat: Boat, gale: Card, before: Tide, after: Tide) -> Boat {
+  is_struck = strands(gale, before, after, boat.kind.draft, boat.square)
+  if is_struck { Boat { ..boat, stranded_turns: fleet.stranding_turns } } else { boat }
 }
 
-// Returns a gale in the rival's hand that would strand this boat if it stopped on `square`.
+// Returns true if a gale that changes the tide from `before` to `after` strands a boat of this
+// draft.
+fn strands(gale: Card, before: Tide, after: Tide, draft: Int, square: Square) -> Bool {
+  gale.blows_away_from(square) and after.depth(square) < draft <= before.depth(square)
+}
+
+// Returns a gale in the rival's hand that would strand this boat if it stood on `square`.
 pub fn Game.stranding_threat(self, boat: Boat, square: Square) -> Card? {
   @hand(boat.side.rival()).first_where(card => {
-    card.strength is :gale and @tide_with(card).depth(square) < boat.kind.draft
+    card.strength is :gale and strands(card, @tide(), @tide_with(card), boat.kind.draft, square)
   })
 }
 

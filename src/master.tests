@@ -51,6 +51,27 @@ test "the master plays a gale that strands a barge" {
   expect game.boats[2].stranded_turns == 2
 }
 
+test "the master only fears a stranding where the player's gale could cause one" {
+  var game = Game.new(188)
+  for slot in [0, 3, 0, 2, 0] {
+    game.play(slot)
+    game.end_turn()
+  }
+
+  // The master plays →→ after ↑↑↑ and ↓↓, and the player's gales are ←←← and →→→.
+  game.play(1)
+  gales = game.hand(:player).filter(card => card.strength is :gale)
+  expect gales.map(card => card.arrows()) == ["←←←", "→→→"]
+
+  for square in 0..chart.square_count {
+    grounds = gales.map(gale => game.tide_with(gale).depth(square) < 3 <= game.depth(square))
+    column = square % 11 + 1
+    is_feared = danger(game, game.boats[5], square) > lost_turn
+    expect (square, is_feared)
+      == (square, (grounds[0] and column >= 7) or (grounds[1] and column <= 5))
+  }
+}
+
 // Returns the master's best score under the card that's blowing, by trying every order of
 // deliveries.
 fn best_score(game: Game) -> Int {
@@ -68,7 +89,9 @@ fn best_score(game: Game) -> Int {
 }
 
 test "the master takes a win that's there in its last turn" {
-  var game = Game.new(each(50, 170, 183))
+  // With 200, 226 and 267, it would miss the win if it weighed the turns to come.
+  seed = each(50, 170, 183, 200, 226, 267)
+  var game = Game.new(u64(seed))
   while game.turn < 31 { follow(edit game, plan_turn(game)) }
 
   var best = 0
@@ -79,7 +102,8 @@ test "the master takes a win that's there in its last turn" {
   }
 
   follow(edit game, plan_turn(game))
-  expect game.score(:master) == best > game.score(:player)
+  expect game.score(:master) == best
+  expect (best - game.score(:player)).sign() == if seed is 50 | 183 { 0 } else { 1 }
 }
 
 test "every pier can be reached from all the water" {

@@ -34,7 +34,8 @@ pub fn draw() -> Frame {
         "Each arrow on the last three cards raises the water by 1 at the",
         "shore that it points to, and lowers it by 1 at the other shore.",
         "A boat that's left aground (×) can't move until the water is back.",
-        "If a gale did it, the boat is stranded (××) for {fleet.stranding_turns} turns as well.",
+        "If a gale grounds it in the half that the gale blows away from (not",
+        "on the middle line), it's stranded (××) for {fleet.stranding_turns} turns as well.",
       ],
     ),
     (

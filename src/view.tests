@@ -109,6 +109,33 @@ test "a square that the master could strand a boat on is marked" {
   expect drawn_on(player.press("e\r"), square_at(1, 3), 0) != " ·!"
 }
 
+// Selects the card with these arrows, for whichever side is to move.
+fn Player.blow(edit self, arrows: Str) {
+  slot = @app.game.hand(@app.game.mover()).find_where(card => card.arrows() == arrows)
+  @app.select_card(slot else panic("that card isn't in the hand"))
+}
+
+test "there's no warning of a gale that would only leave the boat aground" {
+  var player = Player.new(335)
+  square = square_at(3, 2)
+  player.blow("↑↑↑")
+  _ = player.press("{shift_tab}llkkk\re")
+  player.blow("↓↓")
+  player.app.end_turn()
+  player.blow("→→")
+  gales = player.app.game.hand(:master).filter(card => card.strength is :gale)
+  expect gales.map(card => card.arrows()) == ["←←←"]
+
+  screen = player.press("{shift_tab}j")
+  expect drawn_on(screen, square, 0) == " ● " and not screen.contains("would strand it")
+  expect drawn_on(player.press("\r"), square, 0).starts_with("◢▌")
+  _ = player.press("e")
+  player.blow("←←←")
+  screen_after = player.press("")
+  expect drawn_on(screen_after, square, 0).starts_with(" ×")
+  expect not screen_after.contains("stranded")
+}
+
 test "the arrows and hjkl both steer, and Enter and Space both sail" {
   var player = Player.new()
   keys = each("1{up}\r", "1k ", "1hjlkk\r")
@@ -288,6 +315,7 @@ test "the page of rules has README.md's numbers" {
   expect page.contains(`\2/ Cutter  needs depth 2, has speed 2, earns 3 points`)
   expect page.contains(`\3/ Barge   needs depth 3, has speed 1, earns 5 points`)
   expect page.contains("in 16 rounds") and page.contains("for 2 turns")
+  expect page.contains("in the half that the gale blows away from")
 }
 
 test "before a card is played, the one that it will push out of the tide is dim" {

@@ -21,6 +21,14 @@ pub data Card { direction: Direction, strength: Strength }
 pub fn Card.arrows(self) -> Text { @direction.arrow.repeat(@strength.force) }
 pub fn Card.title(self) -> Text { "{@strength.title} {@arrows()}" }
 
+// Returns true for the half of the chart that this card blows away from. The middle column or row
+// is in neither half.
+pub fn Card.blows_away_from(self, square: Square) -> Bool {
+  east = chart.column_of(square) - chart.columns / 2
+  south = chart.row_of(square) - chart.rows / 2
+  @direction.dx * east + @direction.dy * south < 0
+}
+
 // The tide is counted in twentieths, since it changes by a fifth of the wind's force from one
 // column to the next, and by a quarter from one row to the next.
 const parts = 20
