@@ -109,6 +109,25 @@ test "a square that the master could strand a boat on is marked" {
   expect drawn_on(player.press("e\r"), square_at(1, 3), 0) != " ·!"
 }
 
+// Returns the boats that show ! on the chart, and those that show it in the sidebar.
+fn Player.warned_boats(edit self, keys: Str) -> (List<Int>, List<Int>) {
+  screen = @press(keys)
+  ids = List.filled_by(6, id => id)
+  on_chart = ids.filter(id => drawn_on(screen, @app.game.boats[id].square, 0).contains("!"))
+  rows = [5, 6, 7, 10, 11, 12].map(row => screen.lines()[row].char_list())
+  (on_chart, ids.filter(id => rows[id][56..].has('!')))
+}
+
+test "a boat that the master could strand where it stands is marked" {
+  var player = Player.new(6)
+  expect player.warned_boats("") == ([], [])
+  expect player.warned_boats("1") == ([1, 2], [1, 2])
+  expect player.warned_boats("k\r") == ([0, 1, 2], [0, 1, 2])
+  expect player.app.game.boats[0].square == square_at(2, 6)
+  expect player.warned_boats("u") == ([1, 2], [1, 2])
+  expect player.warned_boats("e") == ([], []) and player.app.is_masters_turn()
+}
+
 // Selects the card with these arrows, for whichever side is to move.
 fn Player.blow(edit self, arrows: Str) {
   slot = @app.game.hand(@app.game.mover()).find_where(card => card.arrows() == arrows)
