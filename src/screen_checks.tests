@@ -38,11 +38,34 @@ fn touches(square: Square, pier: Pier) -> Bool {
   (square % 11 - pier.square % 11).abs() <= 1 and (square / 11 - pier.square / 11).abs() <= 1
 }
 
+// A boat has to show ! if ending the turn now would let the master strand it. This plays that out.
+fn needs_warning(app: App, id: BoatId) -> Bool {
+  if id >= 3 or not app.is_players_turn() { return false }
+  var ended = copy app.game
+  ended.end_turn() catch _ { return false }  // No card is selected.
+  for answer in 0..4 {
+    var answered = copy ended
+    answered.play(answer) catch _ { panic("the master may play any of its cards") }
+    if answered.boats[id].stranded_turns > ended.boats[id].stranded_turns { return true }
+  }
+
+  false
+}
+
 // Returns the two lines of a boat.
 fn boat_lines(app: App, id: BoatId) -> (Text, Text) {
   boat = app.game.boats[id]
   is_aground = app.game.depth(boat.square) < id % 3 + 1
-  sail = if boat.stranded_turns > 0 { "××" } else if is_aground { " ×" } else { "◢▌" }
+  sail = if needs_warning(app, id) {
+    if boat.stranded_turns > 0 { "×!" } else { "◢!" }
+  } else if boat.stranded_turns > 0 {
+    "××"
+  } else if is_aground {
+    " ×"
+  } else {
+    "◢▌"
+  }
+
   ("{sail}{letter(boat.bound_for)}", [`\1/`, `\2/`, `\3/`, "<1>", "<2>", "<3>"][id])
 }
 
@@ -144,7 +167,11 @@ fn boat_line(app: App, id: BoatId) -> Text {
   }
 
   pointer = if app.is_players_turn() and id == app.boat { "▸" } else { "" }
-  "{pointer}{name} to {letter(boat.bound_for)}{state}"
+  line = "{pointer}{name} to {letter(boat.bound_for)}{state}"
+
+  // The warning has the last column, which is right behind the longest state.
+  if not needs_warning(app, id) { return line }
+  if boat.stranded_turns > 0 { "{line}!" } else { "{line} !" }
 }
 
 // Returns the sidebar's lines, with one space between words.

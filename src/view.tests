@@ -128,6 +128,29 @@ test "a boat that the master could strand where it stands is marked" {
   expect player.warned_boats("e") == ([], []) and player.app.is_masters_turn()
 }
 
+// Boats that stay put are often stranded, which they seldom are in a close game.
+test "the warnings are true of boats that are aground, or still waiting out a stranding" {
+  var seen = Set<(Bool, Bool, Bool)>()
+  for seed in 0..4 {
+    var player = Player.new(u64(seed))
+    while not player.app.game.is_over() {
+      for slot in [3, 2, 1, 0] {
+        player.press_and_check("{slot + 1}")
+        (warned, _) = player.warned_boats("")
+        game = player.app.game
+        for id in 0..3 {
+          seen.add((game.boats[id].stranded_turns > 0, game.is_afloat(id), warned.has(id)))
+        }
+      }
+
+      _ = player.press("e\r")
+    }
+  }
+
+  // Stranded or not, some boats were aground, some afloat and safe, and some afloat and warned.
+  expect seen.size == 6 and seen.all(((_, is_afloat, is_warned)) => is_afloat or not is_warned)
+}
+
 // Selects the card with these arrows, for whichever side is to move.
 fn Player.blow(edit self, arrows: Str) {
   slot = @app.game.hand(@app.game.mover()).find_where(card => card.arrows() == arrows)
