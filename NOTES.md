@@ -5,8 +5,6 @@
   tide for three turns, of which one is the rival's. So a gale also holds the boats that it grounds
   for two of their owner's turns, even if the water comes back. Is that extra rule wanted?
 - "Each move three boats" is read as all three in every turn, under one card.
-- Should a boat show that it's in danger where it stands? It covers its square's !, so only the advice
-  line warns, while the cursor is on it. Ending the turn with e gives no warning.
 - Should ! still show in round 16? The gale would strand the boat, but that costs nothing any more, so
   the warning could talk a player out of a last delivery. Today it shows.
 - Should the master search every order of moves in its last turn? It sails barge, cutter and skiff in
@@ -22,6 +20,7 @@
 7. I can always finish my turn, and the game ends after both of us have had as many.
 8. Nothing in the game changes while the terminal is too small to show it.
 9. A gale strands only boats that it blows the water away from.
+10. The master's next card can strand my boat just when the boat showed ! as I ended my turn.
 
 ## Other rules
 - The player goes first. The chart and the starting boats and cargo are the same upside down, and
@@ -33,6 +32,7 @@
 - A boat may slip diagonally between two squares that it couldn't enter.
 - A gale strands its owner's boats too, and the turn that it's played in is the first that they miss.
   It doesn't strand a boat that was already aground.
+- A boat that's afloat again can be stranded anew while it waits, and its two turns then start over.
 - Nothing is final until the turn ends. Selecting a card, even the same one, takes back the turn's
   moves.
 - In its last turn the master plays only for points, and leaves a boat where it is unless it delivers.

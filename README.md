@@ -42,6 +42,9 @@ hands are face up. The higher score wins.
   it runs aground as a gale is played, in the half that the gale blows away from, it also misses its
   owner's next two turns. That's columns 1 to 5 for →→→, columns 7 to 11 for ←←←, rows 1 to 4 for ↓↓↓
   and rows 6 to 9 for ↑↑↑, counting from the top left.
+- **Warnings.** Once you've selected a card, ! marks each destination where a gale in the master's hand
+  would strand the boat. It also marks each of your boats that one would strand where it stands, on
+  the chart and in the sidebar.
 - **Cargo.** A boat that stops on a square touching its pier delivers, and loads the cargo there.
 
 ## What's proved
@@ -79,8 +82,8 @@ These are about one side.
   exactly where the selected boat, which is always one of yours, may then sail.
 - **Warnings.** The check behind ! names a gale in the master's hand that would strand the boat on
   that square. If it names none, no card that the master plays next will, though a lesser wind may
-  still ground the boat. A boat hides the ! on its own square, so put the cursor there and read the
-  advice.
+  still ground the boat. A boat is found to be in danger, as you end your turn, just when one of the
+  master's cards then strands it. Drawing the ! is only tested.
 - **Undo** goes back to the game as it was before the last move, or before the card, and never to an
   earlier turn. Selecting a card takes back the turn's moves, points and cargo.
 

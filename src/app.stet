@@ -8,6 +8,7 @@ import ./fleet { Boat, BoatId, Side }
 import ./game { Game }
 import ./master { Move }
 import ./news
+import ./wind { Card }
 
 // A move of the master's that's being shown. The boat is drawn at `route[at]`, and it only moves in
 // the game when it gets to the end.
@@ -62,6 +63,46 @@ pub fn App.highlights(self) -> List<Square> {
   claim every square: Square { result.has(square) == @game.may_sail(@boat, square) }
 
   @game.destinations(@boat)
+}
+
+// Returns the gale to warn the player of, if this boat were to end the turn on `square`.
+pub fn App.warning(self, id: BoatId, square: Square) -> Card? {
+  boat = @game.boats[id]
+  if boat.side is :master or not @is_players_turn() or @game.slot is none { return none }
+  @game.stranding_threat(boat, square)
+}
+
+pub fn App.is_in_danger(self, id: BoatId) -> Bool {
+  @warning(id, @game.boats[id].square) is not none
+}
+
+// Only the prover uses this. It ends the player's turn and lets the master answer with any card: a
+// boat that wasn't shown in danger is never stranded, and one that was is stranded by a card that
+// the master holds. That covers boats that haven't sailed, are aground or are stranded already.
+pub fn danger_comes_true(take app: App, id: BoatId, answer: Slot) -> Bool {
+  require app.is_players_turn() and app.game.slot is not none and id < 3
+  claim result
+
+  (was_shown, warning) = (app.is_in_danger(id), app.warning(id, app.game.boats[id].square))
+  spec before = app.game
+  app.end_turn()
+  var game = copy app.game
+  prove game.hand(:master) == before.hand(:master)
+  prove game.boats[id].kind == before.boats[id].kind
+  prove game.tide() == before.tide()
+  (hand, wait) = (game.hand(:master), game.boats[id].stranded_turns)
+  prove wait <= 1
+  game.play(answer) catch _ { return false }
+  prove game.tide() == before.tide_with(hand[answer])
+  is_stranded = game.boats[id].stranded_turns > wait
+  if not was_shown { return not is_stranded }
+  gale = warning else return false
+  spec boat = before.boats[id]
+  prove gale.strength is :gale and gale.blows_away_from(boat.square)
+  prove before.tide_with(gale).depth(boat.square)
+    < boat.kind.draft
+    <= before.tide().depth(boat.square)
+  hand.has(gale) and (is_stranded or hand[answer] != gale)
 }
 
 // Returns true if a card is selected and no boat is left to sail.

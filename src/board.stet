@@ -69,19 +69,27 @@ fn ground_cell(app: App, square: Square) -> Cell {
 fn highlighted(cell: Cell, app: App, square: Square, is_on_route: Bool) -> Cell {
   boat = app.game.boats[app.boat]
   mark = if fleet.is_berth(square, boat.bound_for) { "★" } else if is_on_route { "●" } else { "·" }
-  warning = if app.game.stranding_threat(boat, square) is none { " " } else { "!" }
+  warning = if app.warning(app.boat, square) is none { " " } else { "!" }
   style = Style { color: :numbered(234), background: highlight_color(app.game.depth(square)) }
   Cell { ..cell, top: " {mark}{warning}", style }
 }
 
-// A boat's hull has the depth that it needs, and its sail has the pier that it's bound for.
+// A boat's hull has the depth that it needs, and its sail has the pier that it's bound for. A !
+// takes the place of the mast if the master could strand it there.
 fn boat_cell(app: App, id: BoatId) -> Cell {
   boat = app.game.boats[id]
-  sail = if boat.stranded_turns > 0 { "××" } else if app.game.is_afloat(id) { "◢▌" } else { " ×" }
+  (sail, mast) = if boat.stranded_turns > 0 {
+    ("×", "×")
+  } else if app.game.is_afloat(id) {
+    ("◢", "▌")
+  } else {
+    (" ", "×")
+  }
+
   is_selected = app.is_players_turn() and id == app.boat
   style = side_style(boat.side)
   Cell {
-    top: "{sail}{boat.bound_for.letter}",
+    top: "{sail}{if app.is_in_danger(id) { "!" } else { mast }}{boat.bound_for.letter}",
     bottom: hull(boat),
     style: if is_selected { Style { ..style, background: target_color } } else { style },
   }

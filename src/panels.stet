@@ -119,6 +119,7 @@ fn draw_side(edit frame: Frame, app: App, side: Side, top: Int) {
     )
     (state, style) = condition(app.game, id)
     frame.append(state, style)
+    if app.is_in_danger(id) { frame.put(width - 1, top + 1 + at, "!", alarm) }
   }
 }
 
@@ -172,7 +173,7 @@ fn prospect(app: App) -> Text {
     "Enter sails the {boat.kind.name} here."
   }
 
-  threat = app.game.stranding_threat(boat, app.cursor) else return outcome
+  threat = app.warning(app.boat, app.cursor) else return outcome
   "{outcome} The master's {threat.title()} would strand it!"
 }
 

@@ -41,8 +41,8 @@ pub fn draw() -> Frame {
     (
       "Chart",
       [
-        "Numbers are depths, and ░ is mud. Your boat can sail to a square",
-        "marked · and delivers at ★. At ! the master's gale could strand it.",
+        "Numbers are depths, and ░ is mud. A boat sails to ·, and delivers at",
+        "★. If it or its square shows !, the master's gale could strand it.",
       ],
     ),
   ]

@@ -131,7 +131,7 @@ test "a boat that the master could strand where it stands is marked" {
 // Boats that stay put are often stranded, which they seldom are in a close game.
 test "the warnings are true of boats that are aground, or still waiting out a stranding" {
   var seen = Set<(Bool, Bool, Bool)>()
-  for seed in 0..4 {
+  for seed in [0, 1, 2, 3, 13, 22] {
     var player = Player.new(u64(seed))
     while not player.app.game.is_over() {
       for slot in [3, 2, 1, 0] {
