@@ -178,6 +178,50 @@ test "there's no warning of a gale that would only leave the boat aground" {
   expect not screen_after.contains("stranded")
 }
 
+// Plays a round as the master would for both sides.
+fn Player.play_round_well(edit self) {
+  plan = master.plan_turn(@app.game)
+  _ = @press("{plan.slot + 1}")
+  for move in plan.moves {
+    while @app.boat != move.boat { _ = @press("\t") }
+    _ = @press(steering(@app.cursor, move.to) + "\r")
+  }
+
+  _ = @press("e\r")
+}
+
+// Returns what's drawn on top of each square.
+fn tops(screen: Str) -> List<Text> { List.filled_by(99, square => drawn_on(screen, square, 0)) }
+
+test "a position that has warnings in round 15 has none in round 16" {
+  var player = Player.new(127)
+  for _ in 0..13 { player.play_round_well() }
+
+  // No boat moves from here on, and these cards give rounds 15 and 16 the same wind and tide.
+  var screens = List<Text>()
+  player.app.select_card(1)
+  for masters_slot in [3, 2] {
+    player.app.end_turn()
+    player.app.select_card(masters_slot)
+    player.app.end_turn()
+    screens.push(player.press("3"))
+  }
+
+  (earlier, last) = (screens[0], screens[1])
+  expect earlier.contains("Round 15 of") and earlier.contains("would strand it")
+  expect tops(earlier).has(" ·!") and tops(earlier).any(top => top.starts_with("◢!"))
+  expect last.contains("Round 16 of") and not last.contains("would strand it")
+  expect tops(last) == tops(earlier).map(top => top.replace("◢!", "◢▌").replace("!", " "))
+  expect player.warned_boats("") == ([], [])
+
+  // A gale would still strand the skiff, where it stands and where it could deliver.
+  (game, berth) = (player.app.game, square_at(1, 8))
+  expect drawn_on(last, berth, 0) == " ★ "
+  for square in [game.boats[0].square, berth] {
+    expect game.stranding_threat(game.boats[0], square) is not none
+  }
+}
+
 test "the arrows and hjkl both steer, and Enter and Space both sail" {
   var player = Player.new()
   keys = each("1{up}\r", "1k ", "1hjlkk\r")
