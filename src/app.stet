@@ -67,6 +67,15 @@ pub fn App.highlights(self) -> List<Square> {
 
 // Returns the gale to warn the player of, if this boat were to end the turn on `square`.
 pub fn App.warning(self, id: BoatId, square: Square) -> Card? {
+  // The player is warned of every threat to their boats once they've selected a card, so long as
+  // they have another turn to lose, and of nothing else.
+  claim result
+    == if id < 3 and @game.turn % 2 == 0 and @game.slot is not none and @game.turn + 2 < 32 {
+      @game.stranding_threat(@game.boats[id], square)
+    } else {
+      none
+    }
+
   boat = @game.boats[id]
   if boat.side is :master or not @is_players_turn() or @game.slot is none { return none }
   @game.stranding_threat(boat, square)

@@ -38,9 +38,16 @@ fn touches(square: Square, pier: Pier) -> Bool {
   (square % 11 - pier.square % 11).abs() <= 1 and (square / 11 - pier.square / 11).abs() <= 1
 }
 
+// A stranding is only worth a warning if the player has another turn to lose.
+fn has_turn_to_lose(game: Game) -> Bool { game.turn + 2 < 32 }
+
+fn threat_to_show(game: Game, id: BoatId, square: Square) -> Card? {
+  if has_turn_to_lose(game) { game.stranding_threat(game.boats[id], square) } else { none }
+}
+
 // A boat has to show ! if ending the turn now would let the master strand it. This plays that out.
 fn needs_warning(app: App, id: BoatId) -> Bool {
-  if id >= 3 or not app.is_players_turn() { return false }
+  if id >= 3 or not app.is_players_turn() or not has_turn_to_lose(app.game) { return false }
   var ended = copy app.game
   ended.end_turn() catch _ { return false }  // No card is selected.
   for answer in 0..4 {
@@ -86,7 +93,7 @@ fn ground_lines(app: App, square: Square) -> (Text, Text) {
 fn destination_mark(app: App, square: Square, route: [Square]) -> Text {
   boat = app.game.boats[app.boat]
   mark = if touches(square, boat.bound_for) { "★" } else if route.has(square) { "●" } else { "·" }
-  if app.game.stranding_threat(boat, square) is none { " {mark} " } else { " {mark}!" }
+  if threat_to_show(app.game, app.boat, square) is none { " {mark} " } else { " {mark}!" }
 }
 
 // Checks what's on each square, its color, and whether it has the cursor.
@@ -205,7 +212,7 @@ fn advice_line(app: App) -> Text {
     "{if to == boat.square { "keeps" } else { "sails" }} the {name} here"
   }
 
-  threat = game.stranding_threat(boat, to) else return "{depth} Enter {outcome}."
+  threat = threat_to_show(game, app.boat, to) else return "{depth} Enter {outcome}."
   "{depth} Enter {outcome}. The master's {title(threat)} would strand it!"
 }
 
