@@ -5,8 +5,6 @@
   tide for three turns, of which one is the rival's. So a gale also holds the boats that it grounds
   for two of their owner's turns, even if the water comes back. Is that extra rule wanted?
 - "Each move three boats" is read as all three in every turn, under one card.
-- Should ! still show in round 16? The gale would strand the boat, but that costs nothing any more, so
-  the warning could talk a player out of a last delivery. Today it shows.
 - Should the master search every order of moves in its last turn? It sails barge, cutter and skiff in
   that order, and in about 1 close game in 150 it misses points because they block each other.
 
@@ -20,7 +18,8 @@
 7. I can always finish my turn, and the game ends after both of us have had as many.
 8. Nothing in the game changes while the terminal is too small to show it.
 9. A gale strands only boats that it blows the water away from.
-10. The master's next card can strand my boat just when the boat showed ! as I ended my turn.
+10. Before round 16, the master's next card can strand my boat just when the boat showed ! as I ended
+    my turn.
 
 ## Other rules
 - The player goes first. The chart and the starting boats and cargo are the same upside down, and

@@ -44,7 +44,7 @@ hands are face up. The higher score wins.
   and rows 6 to 9 for ↑↑↑, counting from the top left.
 - **Warnings.** Once you've selected a card, ! marks each destination where a gale in the master's hand
   would strand the boat. It also marks each of your boats that one would strand where it stands, on
-  the chart and in the sidebar.
+  the chart and in the sidebar. Round 16 has no warnings, since you have no turn left to lose.
 - **Cargo.** A boat that stops on a square touching its pier delivers, and loads the cargo there.
 
 ## What's proved
@@ -80,10 +80,10 @@ These are about one side.
   any single move. It can still miss a delivery when its own boats are in each other's way.
 - **Highlights.** Selecting a card makes it the latest card, and the list of squares to highlight is
   exactly where the selected boat, which is always one of yours, may then sail.
-- **Warnings.** The check behind ! names a gale in the master's hand that would strand the boat on
-  that square. If it names none, no card that the master plays next will, though a lesser wind may
-  still ground the boat. A boat is found to be in danger, as you end your turn, just when one of the
-  master's cards then strands it. Drawing the ! is only tested.
+- **Warnings.** Before round 16, once you've selected a card, the check behind ! names a gale in the
+  master's hand that would strand your boat, on a destination or where it stands. If it names none, no
+  card that the master plays next will, though the boat may still run aground. In round 16 it names
+  none. Drawing the ! is only tested.
 - **Undo** goes back to the game as it was before the last move, or before the card, and never to an
   earlier turn. Selecting a card takes back the turn's moves, points and cargo.
 

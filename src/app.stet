@@ -5,7 +5,7 @@
 import ./cards { Slot }
 import ./chart { Pier, Square }
 import ./fleet { Boat, BoatId, Side }
-import ./game { Game }
+import ./game as rules { Game }
 import ./master { Move }
 import ./news
 import ./wind { Card }
@@ -78,6 +78,7 @@ pub fn App.warning(self, id: BoatId, square: Square) -> Card? {
 
   boat = @game.boats[id]
   if boat.side is :master or not @is_players_turn() or @game.slot is none { return none }
+  if @game.round() == rules.rounds { return none }
   @game.stranding_threat(boat, square)
 }
 
@@ -90,6 +91,7 @@ pub fn App.is_in_danger(self, id: BoatId) -> Bool {
 // the master holds. That covers boats that haven't sailed, are aground or are stranded already.
 pub fn danger_comes_true(take app: App, id: BoatId, answer: Slot) -> Bool {
   require app.is_players_turn() and app.game.slot is not none and id < 3
+  require app.game.round() < 16
   claim result
 
   (was_shown, warning) = (app.is_in_danger(id), app.warning(id, app.game.boats[id].square))
