@@ -439,6 +439,22 @@ test "the game ends with a verdict, and n deals another" {
   expect player.press("n").contains("Round 1 of 16") and player.app.game == App.new(8).game
 }
 
+test "the closing box leaves the master's panel clear" {
+  var player = Player.new(7)
+  screen = player.press("1e\r".repeat(16))
+  expect screen.contains("The harbor closes")
+  expect screen.contains(" Harbor master ") and screen.contains(" Holds ")
+}
+
+test "? shows the rules after the game, and closing them brings the verdict back" {
+  var player = Player.new(7)
+  verdict = player.press("1e\r".repeat(16))
+  page = player.press("?")
+  expect page.contains("the master's gale could strand it.") and not page.contains("closes")
+  expect player.press(each("\r", " ", "?", "\x1b")) == verdict
+  expect player.press("n").contains("Round 1 of 16") and player.app == App.new(8)
+}
+
 test "the verdict follows the score when the player wins or draws too" {
   var verdicts = Set<Text>(), seed: u64 = 0
   while verdicts.size < 3 {
