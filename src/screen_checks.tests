@@ -219,7 +219,7 @@ fn advice_line(app: App) -> Text {
 // Checks the round, the sidebar, the player's hand and the advice.
 fn expect_true_panels(screen: Screen, app: App) {
   game = app.game
-  expect screen.words(0, 30, 55) == "Round {game.turn / 2 + 1} of 16"
+  expect screen.words(0, 30, 55) == "Round {min(game.turn / 2 + 1, 16)} of 16"
   expect List.filled_by(22, row => screen.words(row, 56, 80)) == sidebar_lines(app)
   expect [screen.backgrounds[4][57], screen.backgrounds[9][57]] == side_colors
   for slot, card in game.hand(:player) {
@@ -231,6 +231,8 @@ fn expect_true_panels(screen: Screen, app: App) {
   advice = screen.words(22, 0, 80)
   if not app.notice.is_empty() {
     expect advice == app.notice
+  } else if game.is_over() {
+    expect advice.contains("{game.score(:player)}") and advice.contains("{game.score(:master)}")
   } else if game.slot is none {
     expect advice.contains(if app.is_players_turn() { "Press 1 to 4" } else { "studies the sky" })
   } else if app.is_masters_turn() and game.played.get(game.turn) is some(card) {
@@ -245,9 +247,10 @@ fn expect_true_panels(screen: Screen, app: App) {
   }
 }
 
-// The game must still be going on, with no dialog or page in front of it.
+// There must be no dialog or page in front of the game. Once it's over, the closing box may cover
+// part of the board, and nothing else.
 pub fn expect_true_screen(frame: Frame, app: App) {
   screen = Screen(frame)
-  expect_true_board(screen, app)
+  if not app.game.is_over() { expect_true_board(screen, app) }
   expect_true_panels(screen, app)
 }

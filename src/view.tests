@@ -99,6 +99,7 @@ test "the screen is true at every step of a close game" {
     }
   }
 
+  player.press_and_check("")
   expect player.app.game.score(:player) > 0 and player.app.game.score(:master) > 0
 }
 
@@ -455,6 +456,32 @@ test "? shows the rules after the game, and closing them brings the verdict back
   expect player.press("n").contains("Round 1 of 16") and player.app == App.new(8)
 }
 
+test "any game ends with the panels and the box whole, on a terminal of any size" (
+  seed: u64,
+  spare_columns: u8,
+  spare_rows: u8,
+) {
+  var player = Player.new(seed)
+  player.press_and_check("1e\r".repeat(16))
+  screen = player.press("")
+  expect screen.count(panels.verdict(player.app.game)) == 2 and screen.contains("--seed {seed} ")
+
+  // A larger terminal only adds a margin.
+  larger = player.resize(80 + Int(spare_columns), 24 + Int(spare_rows)).lines()
+  for row, line in screen.trim_end().lines() {
+    expect larger[spare_rows / 2 + row] == " ".repeat(spare_columns / 2) + line
+  }
+}
+
+test "? shows the rules at any stage, and closing them goes back to it" {
+  var player = Player.new()
+  screen =
+    player.press(each("", "1", "1k\r", "3\r\r\r", "1e", "1e\r".repeat(15), "1e\r".repeat(16)))
+  before = copy player.app
+  expect player.press("?").contains("the master's gale could strand it.")
+  expect player.press("\r") == screen and player.app == before
+}
+
 test "the verdict follows the score when the player wins or draws too" {
   var verdicts = Set<Text>(), seed: u64 = 0
   while verdicts.size < 3 {
@@ -483,8 +510,6 @@ test "whatever keys are pressed, the screen is true" (seed: u64, choices: List<u
     player.session.send_event(events[choice % events.size])
     frame = player.look()
     if player.session.has_quit() { return }
-    if player.app.page is :lagoon and not player.app.game.is_over() {
-      screen_checks.expect_true_screen(frame, player.app)
-    }
+    if player.app.page is :lagoon { screen_checks.expect_true_screen(frame, player.app) }
   }
 }
