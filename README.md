@@ -17,6 +17,7 @@ also pushes the water out from under someone else.
 | u or Backspace | Take back a move, or the card. |
 | e | End the turn, and leave the other boats where they are. |
 | ?, q | Show the rules, or quit. |
+| n | Once the game is over, deal the next seed. |
 
 While the terminal is too small the game pauses, and only quitting works.
 
@@ -91,5 +92,5 @@ These are about one side.
 No proof reaches the screen or the keys. Tests compare each square, the sidebar, the hand and the
 advice with the game, at every step of whole games and after random keys. Others cover each key, that
 none of them acts for the master or while the terminal is too small, that a stranding goes when its card is taken back, the log, the
-verdict, the page of rules, and that the master beats a careless player. Nothing is proved about how
+verdict and its box, the page of rules, and that the master beats a careless player. Nothing is proved about how
 well it plays before its last turn. A script plays a whole game through the built program.

@@ -14,6 +14,8 @@ const hand_row = 1 + board.height
 const sidebar_column = board.width + 1
 const log_row = 16
 const log_size = 6
+const box_width = 42
+const box_row = 8
 
 const plain = Style {}
 const muted = Style { dim: true }
@@ -46,7 +48,33 @@ pub fn draw(app: App) -> Frame {
 
   frame.put(0, height - 2, advice(app), if app.notice.is_empty() { heading } else { alarm })
   frame.put(0, height - 1, keys(app), muted)
+  if app.game.is_over() { draw_closing_box(edit frame, app) }
   frame
+}
+
+// This is centered on the board, which keeps it clear of the sidebar as a `ui.dialog` wouldn't.
+fn draw_closing_box(edit frame: Frame, app: App) {
+  lines: List<(Text, Style)> = [
+    (verdict(app.game), heading),
+    ("", plain),
+    ("To play the same cards again, start", plain),
+    ("with --seed {app.seed}", plain),
+    ("", plain),
+    ("n new game  ? rules  q quit", muted),
+  ]
+
+  left = (board.width - box_width) / 2
+  border = Style { color: :cyan, bold: true }
+  rule = "─".repeat(box_width - 2)
+  frame.put(left, box_row, "╭{rule}╮", border)
+  frame.put(left + 1, box_row, " The harbor closes ", border)
+  for at, (line, style) in lines {
+    frame.put(left, box_row + 1 + at, "│ ", border)
+    frame.append(line.pad_end(box_width - 4), style)
+    frame.append(" │", border)
+  }
+
+  frame.put(left, box_row + 1 + lines.size, "╰{rule}╯", border)
 }
 
 fn draw_hand(edit frame: Frame, app: App) {

@@ -49,8 +49,8 @@ fn lagoon(edit app: App) {
     players_keys(edit app)
   } else if app.is_masters_turn() {
     masters_turn(edit app)
-  } else {
-    ending(edit app)
+  } else if ui.is_pressed(:char('n')) {
+    app = App.new(app.seed +% 1)
   }
 
   if ui.is_pressed(:char('?')) { app.page = :rules }
@@ -63,16 +63,6 @@ fn quit_dialog(edit app: App) {
       app.page = :lagoon
     }
 
-    ui.key_help()
-  })
-}
-
-fn ending(edit app: App) {
-  ui.dialog("ending", "The harbor closes", width: :fixed(42), gap: 1, () => {
-    ui.label(panels.verdict(app.game), style: Style { bold: true })
-    ui.text("To play the same cards again, start with --seed {app.seed}")
-    if ui.is_pressed(:char('n'), help: "new game") { app = App.new(app.seed +% 1) }
-    if ui.is_pressed(:char('q'), help: "quit") { ui.quit() }
     ui.key_help()
   })
 }
