@@ -2,6 +2,9 @@
 import sockets { FakeSignals }
 import system { FakeEnv, FakeLog, FakeStdin, FakeStdout }
 import unix { FakeTerminal }
+import extra/tui { Frame }
+import ./chart { square_at }
+import ./screen_checks
 
 with Env = FakeEnv.new(),
   Log = FakeLog.new(),
@@ -56,4 +59,37 @@ test "a seed that isn't a whole number from 0 up is refused" {
   run_as_written()
   Env.arguments = ["--seed", each("-1", "gale", "18446744073709551616")]
   expect main() == 2 and Log.lines.any(line => line.contains("--seed"))
+}
+
+// Returns what the terminal shows with --seed 6, once card 1 is selected.
+fn first_card_on(term: Str) -> Frame {
+  run_as_written()
+  Env.arguments = ["--seed", "6"]
+  Env.vars["TERM"] = term
+  Stdin.after(1s, "\r1")
+  Stdin.after(2s, "q")
+  expect main() == 0
+
+  // What follows this puts the shell's screen back.
+  (drawn, _) = Stdout.out.cut_bytes("\x1b[?1049l")
+  var pane = tui.Pane.new(80, 24, 0)
+  _ = pane.push(drawn)
+  pane.frame(0)
+}
+
+test "with 16 colors the depths can be read, and destinations stand out" {
+  hues = screen_checks.hues_of_squares(first_card_on("xterm"))
+  var app = App.new(6)
+  app.select_card(0)
+  destinations = app.highlights()
+  marked = [square_at(7, 2), square_at(3, 2)]
+  expect marked.map(square => app.game.depth(square)) == [4, 2]
+    and marked.all(square => destinations.has(square))
+
+  for square, (ink, background) in hues {
+    if app.game.depth(square) > 0 { expect (square, ink) != (square, background) }
+    if not destinations.has(square) {
+      for other in marked { expect (square, background) != (square, hues[other].1) }
+    }
+  }
 }

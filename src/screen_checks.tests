@@ -254,3 +254,23 @@ pub fn expect_true_screen(frame: Frame, app: App) {
   if not app.game.is_over() { expect_true_board(screen, app) }
   expect_true_panels(screen, app)
 }
+
+// Returns the ordinary form of one of the 16 colors.
+fn hue(color: Color) -> Color {
+  hues: [Color; 8] = [:black, :red, :green, :yellow, :blue, :magenta, :cyan, :white]
+  if color is :numbered(number) and number < 16 { return hues[number % 8] }
+  expect hues.has(color)
+  color
+}
+
+// Returns the hue of each square's depth and of its background, on a terminal with 16 colors.
+pub fn hues_of_squares(frame: Frame) -> List<(Color, Color)> {
+  styles = frame.runs().map(runs => {
+    runs.flat_map(run => List.filled(run.text.char_count(), run.style))
+  })
+
+  List.filled_by(99, square => {
+    style = styles[2 + square / 11 * 2][square % 11 * 5 + 2]
+    (hue(style.color), hue(style.background))
+  })
+}
