@@ -1,5 +1,5 @@
 // A Session runs the view with no terminal.
-import extra/tui { Frame }
+import extra/tui { Color, Frame }
 import ./chart { Square, square_at }
 import ./game { Game }
 import ./master
@@ -101,6 +101,51 @@ test "the screen is true at every step of a close game" {
 
   player.press_and_check("")
   expect player.app.game.score(:player) > 0 and player.app.game.score(:master) > 0
+}
+
+// Returns what a terminal with 16 colors makes of a frame.
+fn in_16_colors(frame: Frame) -> Frame {
+  var display = tui.Display.new(tui.Modes { palette: :ansi16 }), pane = tui.Pane.new(80, 24, 0)
+  _ = pane.push(display.draw(frame).bytes)
+  pane.frame(0)
+}
+
+test "with 16 colors every depth is legible, and no two kinds of square share a hue" {
+  var kinds = Map<Color, Text>(), depths = Set<(Text, Int)>()
+  var player = Player.new(u64(each(0..3)))
+  while not player.app.game.is_over() {
+    for keys in ["", "1", "2\t", "3\t", "4\t"] {
+      _ = player.press(keys)
+      (game, destinations) = (player.app.game, player.app.highlights())
+      for square, (ink, background) in screen_checks.hues_of_squares(in_16_colors(player.look())) {
+        if game.boats.any(boat => boat.square == square) { continue }
+        depth = game.depth(square)
+        kind = if chart.pier_at(square) is not none
+            or chart.seabed(square) is not none and depth == 0 {
+          "pier or mud"
+        } else if depth == 0 {
+          "land"
+        } else if destinations.has(square) {
+          "destination"
+        } else {
+          "water"
+        }
+
+        expect kinds.get_or_insert(background, kind) == kind
+        if depth > 0 {
+          is_light = background is :green | :yellow | :cyan | :white
+          expect (kind, depth, ink) == (kind, depth, if is_light { :black } else { :white })
+          depths.add((kind, depth))
+        }
+      }
+    }
+
+    player.play_round_well()
+  }
+
+  for depth in 1..=6 {
+    expect depths.has_all(Set.of([("water", depth), ("destination", depth)]))
+  }
 }
 
 test "a square that the master could strand a boat on is marked" {
