@@ -36,5 +36,6 @@
   moves.
 - In its last turn the master plays only for points, and leaves a boat where it is unless it delivers.
 - Equal scores are a draw, and cargo that's still aboard earns nothing.
+- With 16 colors, destinations are green, other water is blue and land is black, whatever the depth.
 - A game isn't saved, so q asks first once a turn has been played. After a game, n deals the next
   seed.

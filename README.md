@@ -92,5 +92,5 @@ These are about one side.
 No proof reaches the screen or the keys. Tests compare each square, the sidebar, the hand and the
 advice with the game, at every step of whole games and after random keys. Others cover each key, that
 none of them acts for the master or while the terminal is too small, that a stranding goes when its card is taken back, the log, the
-verdict and its box, the page of rules, and that the master beats a careless player. Nothing is proved about how
+verdict and its box, the page of rules, the chart in 16 colors, and that the master beats a careless player. Nothing is proved about how
 well it plays before its last turn. A script plays a whole game through the built program.

@@ -1,4 +1,5 @@
 // Draws the lagoon. Every mark differs in shape as well as in color, so it works under NO_COLOR.
+import colors { ColorSupport }
 import extra/tui { Color, Frame, Style }
 import ./app { App }
 import ./chart { Square }
@@ -14,10 +15,12 @@ data Cell { top: Text, bottom: Text, style: Style, edge: Text = " " }
 
 // These are from the 256 numbered colors, since a terminal without true color would run the shades
 // of blue together.
-const land_style = Style { color: :numbered(71), background: :numbered(22) }
 const mud_style = Style { color: :numbered(137), background: :numbered(94) }
 const pier_style = Style { color: :numbered(234), background: :numbered(180), bold: true }
 const target_color: Color = :numbered(220)
+
+const bright_green: Color = :numbered(10)
+const bright_white: Color = :numbered(15)
 
 pub table side_style(side: Side) -> Style {
   :player => Style { color: :numbered(234), background: :numbered(255), bold: true }
@@ -40,7 +43,24 @@ table highlight_color(depth: Int) -> Color {
   else => :numbered(79)
 }
 
-fn ground_cell(app: App, square: Square) -> Cell {
+// The nearest of 16 colors would run land, water and destinations together, so each gets a hue of
+// its own there, whatever the depth.
+table land_style(palette: ColorSupport) -> Style {
+  :ansi16 => Style { color: :green, background: :black }
+  else    => Style { color: :numbered(71), background: :numbered(22) }
+}
+
+fn water_style(palette: ColorSupport, depth: Int) -> Style {
+  if palette is :ansi16 { return Style { color: bright_white, background: :blue } }
+  Style { color: :numbered(195), background: water_color(depth) }
+}
+
+fn highlight_style(palette: ColorSupport, depth: Int) -> Style {
+  if palette is :ansi16 { return Style { color: :black, background: bright_green } }
+  Style { color: :numbered(234), background: highlight_color(depth) }
+}
+
+fn ground_cell(app: App, square: Square, palette: ColorSupport) -> Cell {
   if chart.pier_at(square) is some(pier) {
     is_target = app.is_players_turn() and app.game.boats[app.boat].bound_for == pier
     return Cell {
@@ -51,7 +71,10 @@ fn ground_cell(app: App, square: Square) -> Cell {
     }
   }
 
-  if chart.seabed(square) is none { return Cell { top: "♣ ♣", bottom: " ♣ ", style: land_style } }
+  if chart.seabed(square) is none {
+    return Cell { top: "♣ ♣", bottom: " ♣ ", style: land_style(palette) }
+  }
+
   depth = app.game.depth(square)
   if depth == 0 {
     return Cell { top: "░░░", bottom: "░░░", edge: "░", style: mud_style }
@@ -60,17 +83,23 @@ fn ground_cell(app: App, square: Square) -> Cell {
   Cell {
     top: if app.wake.has(square) { "~~~" } else { "   " },
     bottom: "{depth}".pad_start(2) + " ",
-    style: Style { color: :numbered(195), background: water_color(depth) },
+    style: water_style(palette, depth),
   }
 }
 
 // A destination is marked ★ if it delivers the cargo, and ! if the master could strand the boat
 // there. The route to the cursor has larger dots.
-fn highlighted(cell: Cell, app: App, square: Square, is_on_route: Bool) -> Cell {
+fn highlighted(
+  cell: Cell,
+  app: App,
+  square: Square,
+  is_on_route: Bool,
+  palette: ColorSupport,
+) -> Cell {
   boat = app.game.boats[app.boat]
   mark = if fleet.is_berth(square, boat.bound_for) { "★" } else if is_on_route { "●" } else { "·" }
   warning = if app.warning(app.boat, square) is none { " " } else { "!" }
-  style = Style { color: :numbered(234), background: highlight_color(app.game.depth(square)) }
+  style = highlight_style(palette, app.game.depth(square))
   Cell { ..cell, top: " {mark}{warning}", style }
 }
 
@@ -116,13 +145,16 @@ fn put_edges(edit frame: Frame, square: Square, corners: [Str; 4], style: Style)
   }
 }
 
-pub fn draw(app: App) -> Frame {
+pub fn draw(app: App, palette: ColorSupport) -> Frame {
   var frame = Frame.new((width, height))
   highlights = app.highlights()
   route = app.game.route(app.boat, app.cursor) else []
   for square in 0..chart.square_count {
-    var cell = ground_cell(app, square)
-    if highlights.has(square) { cell = highlighted(cell, app, square, route.has(square)) }
+    var cell = ground_cell(app, square, palette)
+    if highlights.has(square) {
+      cell = highlighted(cell, app, square, route.has(square), palette)
+    }
+
     put_middle(edit frame, square, cell)
     if square == app.cursor and app.is_players_turn() {
       put_edges(edit frame, square, ["▛", "▜", "▙", "▟"], Style {

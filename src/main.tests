@@ -93,3 +93,15 @@ test "with 16 colors the depths can be read, and destinations stand out" {
     }
   }
 }
+
+test "with 256 colors the chart has its shades, and under NO_COLOR it has no color" {
+  is_colored = each(true, false)
+  if not is_colored { Env.vars["NO_COLOR"] = "1" }
+  frame = first_card_on(if is_colored { "xterm-256color" } else { "xterm" })
+  backgrounds = Set.of(frame.runs().flat_map(runs => runs.map(run => run.style.background)))
+  if is_colored {
+    for shade in [22, 67, 31, 25, 194, 79] { expect backgrounds.has(:numbered(u8(shade))) }
+  } else {
+    expect backgrounds.keys() == [:usual]
+  }
+}

@@ -1,4 +1,5 @@
 // The text around the board: the header, the hand, the sidebar and the advice.
+import colors { ColorSupport }
 import extra/tui { Frame, Style }
 import ./app { App }
 import ./board
@@ -23,12 +24,12 @@ const heading = Style { bold: true }
 const alarm = Style { color: :red, bold: true }
 
 // Returns the whole screen.
-pub fn draw(app: App) -> Frame {
+pub fn draw(app: App, palette: ColorSupport) -> Frame {
   var frame = Frame.new((width, height))
   frame.put(0, 0, "Harbor of Wind Tides", Style { color: :cyan, bold: true })
   round = "Round {app.game.round()} of {rules.rounds}"
   frame.put(board.width - round.size - 2, 0, round, plain)
-  frame.put_frame(0, 1, board.draw(app))
+  frame.put_frame(0, 1, board.draw(app, palette))
   draw_hand(edit frame, app)
   draw_tide(edit frame, app.game)
   draw_side(edit frame, app, :player, 4)

@@ -1,4 +1,5 @@
 // What the screen shows, and what each key does.
+import colors { ColorSupport }
 import extra/term_ui as ui
 import extra/tui { Frame, Key, Style }
 import ./app { App }
@@ -21,11 +22,11 @@ table Arrow | key: Key | letter: Char | dx: Int | dy: Int {
 //
 // `size` is the terminal's columns and rows just now. `ui.with_size` wouldn't do, since a timer
 // that falls due along with a resize still sees the old size there.
-pub fn show(edit app: App, size: (Int, Int)) {
+pub fn show(edit app: App, size: (Int, Int), palette: ColorSupport) {
   ui.canvas(
     (edit frame) => put_centered(
       edit frame,
-      if app.page is :rules { rules_page.draw() } else { panels.draw(app) },
+      if app.page is :rules { rules_page.draw() } else { panels.draw(app, palette) },
     )
   )
   match app.page {

@@ -8,7 +8,12 @@ import ./screen_checks
 const up = "\x1b[A"
 const shift_tab = "\x1b[Z"
 
-type Player { app: App, session: ui.Session, size: (Int, Int) = (80, 24) }
+type Player {
+  app: App,
+  session: ui.Session,
+  size: (Int, Int) = (80, 24),
+  palette: ColorSupport = :ansi256,
+}
 
 // With seed 0 the player holds a north wind, a west gale, a west breeze and a south wind.
 fn Player.new(seed: u64 = 0) -> Player {
@@ -16,7 +21,9 @@ fn Player.new(seed: u64 = 0) -> Player {
 }
 
 fn Player.look(edit self) -> Frame {
-  @session.render((edit provider) => with ui.View = edit provider { show(edit @app, @size) })
+  @session.render((edit provider) => with ui.View = edit provider {
+    show(edit @app, @size, @palette)
+  })
 }
 
 fn Player.press(edit self, keys: Str) -> Text {
@@ -112,7 +119,7 @@ fn in_16_colors(frame: Frame) -> Frame {
 
 test "with 16 colors every depth is legible, and no two kinds of square share a hue" {
   var kinds = Map<Color, Text>(), depths = Set<(Text, Int)>()
-  var player = Player.new(u64(each(0..3)))
+  var player = Player { ..Player.new(u64(each(0..3))), palette: :ansi16 }
   while not player.app.game.is_over() {
     for keys in ["", "1", "2\t", "3\t", "4\t"] {
       _ = player.press(keys)
@@ -140,6 +147,7 @@ test "with 16 colors every depth is legible, and no two kinds of square share a 
       }
     }
 
+    _ = player.press("u")
     player.play_round_well()
   }
 
