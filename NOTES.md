@@ -1,12 +1,7 @@
 # Notes
 
 ## Open questions
-- SPEC.md says that a gale can strand a rival "for several turns", but a card only counts toward the
-  tide for three turns, of which one is the rival's. So a gale also holds the boats that it grounds
-  for two of their owner's turns, even if the water comes back. Is that extra rule wanted?
-- "Each move three boats" is read as all three in every turn, under one card.
-- Should the master search every order of moves in its last turn? It sails barge, cutter and skiff in
-  that order, and in about 1 close game in 150 it misses points because they block each other.
+None.
 
 ## What must always hold
 1. A boat moves only through squares at least as deep as it needs, and never straight into the wind.
