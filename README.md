@@ -83,14 +83,15 @@ These are about one side.
   exactly where the selected boat, which is always one of yours, may then sail.
 - **Warnings.** Before round 16, once you've selected a card, the check behind ! names a gale in the
   master's hand that would strand your boat, on a destination or where it stands. If it names none, no
-  card that the master plays next will, though the boat may still run aground. In round 16 it names
-  none. Drawing the ! is only tested.
+  card that the master plays next will strand the boat there, though it may still run aground. In
+  round 16 it names none. Drawing the ! is only tested.
 - **Undo** goes back to the game as it was before the last move, or before the card, and never to an
   earlier turn. Selecting a card takes back the turn's moves, points and cargo.
 
 ## What's only tested
 No proof reaches the screen or the keys. Tests compare each square, the sidebar, the hand and the
 advice with the game, at every step of whole games and after random keys. Others cover each key, that
-none of them acts for the master or while the terminal is too small, that a stranding goes when its card is taken back, the log, the
-verdict and its box, the page of rules, the chart in 16 colors, and that the master beats a careless player. Nothing is proved about how
-well it plays before its last turn. A script plays a whole game through the built program.
+none of them acts for the master or while the terminal is too small, that a stranding goes when its
+card is taken back, the log, the verdict and its box, the page of rules, the chart in 16 colors, and
+that the master beats a careless player. Nothing is proved about how well it plays before its last
+turn. A script plays a whole game through the built program.

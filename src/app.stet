@@ -89,15 +89,14 @@ pub fn App.is_in_danger(self, id: BoatId) -> Bool {
 // Only the prover uses this. It ends the player's turn and lets the master answer with any card: a
 // boat that wasn't shown in danger is never stranded, and one that was is stranded by a card that
 // the master holds. That covers boats that haven't sailed, are aground or are stranded already.
-pub fn danger_comes_true(take app: App, id: BoatId, answer: Slot) -> Bool {
+pub fn danger_comes_true(app: App, id: BoatId, answer: Slot) -> Bool {
   require app.is_players_turn() and app.game.slot is not none and id < 3
   require app.game.round() < 16
   claim result
 
   (was_shown, warning) = (app.is_in_danger(id), app.warning(id, app.game.boats[id].square))
   spec before = app.game
-  app.end_turn()
-  var game = copy app.game
+  var game = after_turn(app.game) else return false
   prove game.hand(:master) == before.hand(:master)
   prove game.boats[id].kind == before.boats[id].kind
   prove game.tide() == before.tide()
@@ -235,7 +234,15 @@ pub fn App.end_turn(edit self) {
       and every id: BoatId { @game.boats[id].square == old @game.boats[id].square }
   }
 
+  claim if old @game.slot is not none { after_turn(old @game) == @game }
+
   @pass_the_turn() catch refusal { @notice = refusal.message }
+}
+
+// Only the prover uses this. It returns none if the rules refuse.
+fn after_turn(take game: Game) -> Game? {
+  game.end_turn() catch _ { return none }
+  game
 }
 
 fn App.pass_the_turn(edit self) {
