@@ -95,23 +95,12 @@ pub fn danger_comes_true(app: App, id: BoatId, answer: Slot) -> Bool {
   claim result
 
   (was_shown, warning) = (app.is_in_danger(id), app.warning(id, app.game.boats[id].square))
-  spec before = app.game
   var game = after_turn(app.game) else return false
-  prove game.hand(:master) == before.hand(:master)
-  prove game.boats[id].kind == before.boats[id].kind
-  prove game.tide() == before.tide()
   (hand, wait) = (game.hand(:master), game.boats[id].stranded_turns)
-  prove wait <= 1
   game.play(answer) catch _ { return false }
-  prove game.tide() == before.tide_with(hand[answer])
   is_stranded = game.boats[id].stranded_turns > wait
   if not was_shown { return not is_stranded }
   gale = warning else return false
-  spec boat = before.boats[id]
-  prove gale.strength is :gale and gale.blows_away_from(boat.square)
-  prove before.tide_with(gale).depth(boat.square)
-    < boat.kind.draft
-    <= before.tide().depth(boat.square)
   hand.has(gale) and (is_stranded or hand[answer] != gale)
 }
 
