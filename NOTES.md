@@ -15,6 +15,11 @@ None.
 9. A gale strands only boats that it blows the water away from.
 10. Before round 16, the master's next card can strand my boat just when the boat showed ! as I ended
     my turn.
+11. If I end my turn and the cards are played as forecast, the depths and my boats' states are exactly
+    as shown.
+12. Looking ahead changes nothing in the game, and tells nothing of undrawn cards.
+13. If I end my turn before round 16 with a boat afloat, unstranded and unmarked, then whatever the
+    master plays, a card that I kept leaves it free to sail.
 
 ## Other rules
 - The player goes first. The chart and the starting boats and cargo are the same upside down, and
@@ -31,6 +36,13 @@ None.
   moves.
 - In its last turn the master plays only for points, and leaves a boat where it is unless it delivers.
 - Equal scores are a draw, and cargo that's still aboard earns nothing.
+- In round 16, f says "You have no next turn." even before a card is selected.
+- The forecast opens on my selected boat and cursor, and doesn't pass over a boat that couldn't sail.
+  The round, the scores, the piers' cargo and the log in it are those of the real game.
+- With the cursor on any boat that shows ?, selected or not, the advice names the master's card in
+  place of saying why I can't sail there.
+- The rules always open on their first page, and Enter leaves them from either.
+- Backing out of the rules, or of the question about quitting, returns to the page that I came from.
 - With 16 colors, destinations are green, other water is blue and land is black, whatever the depth.
 - A game isn't saved, so q asks first once a turn has been played. After a game, n deals the next
   seed.
