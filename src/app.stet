@@ -14,10 +14,12 @@ import ./wind { Card }
 // the game when it gets to the end.
 data Voyage { boat: BoatId, route: List<Square>, at: Size = 0 }
 
-pub type Page = lagoon | rules | quit_question
+pub type Page = lagoon | rules
 
 pub type App {
   pub page: Page = :lagoon,
+  // The question about quitting is over the page, which is still there afterward.
+  pub is_asking_to_quit: Bool = false,
   pub readonly seed: u64,
   pub readonly game: Game,
   // The game before this turn's card.

@@ -30,7 +30,7 @@ pub fn show(edit app: App, size: (Int, Int), palette: ColorSupport) {
     )
   )
   match app.page {
-    :quit_question => quit_dialog(edit app)
+    _ if app.is_asking_to_quit => quit_dialog(edit app)
     // With no room to show the game, it has no keys and no timers.
     _ if not has_room(size) => {}
     :lagoon => lagoon(edit app)
@@ -41,7 +41,7 @@ pub fn show(edit app: App, size: (Int, Int), palette: ColorSupport) {
 
   if ui.is_pressed(:char('q')) {
     has_game_to_lose = app.game.turn > 0 and not app.game.is_over()
-    if has_game_to_lose { app.page = :quit_question } else { ui.quit() }
+    if has_game_to_lose { app.is_asking_to_quit = true } else { ui.quit() }
   }
 }
 
@@ -61,7 +61,7 @@ fn quit_dialog(edit app: App) {
   ui.dialog("quit", "Abandon this game?", width: :fixed(36), () => {
     if ui.is_pressed(:char('y'), help: "quit") { ui.quit() }
     if ui.is_pressed(:char('n'), help: "keep playing") or ui.is_pressed(:escape) {
-      app.page = :lagoon
+      app.is_asking_to_quit = false
     }
 
     ui.key_help()

@@ -477,6 +477,14 @@ test "q asks first if there's a game to lose" {
   expect player.session.has_quit()
 }
 
+test "backing out of quitting returns to the page that it was asked on" {
+  var player = Player.new()
+  screen = player.press("1e\r" + each("", "1", "1e", "?", "1e?"))
+  before = copy player.app
+  expect player.press("q").contains("Abandon")
+  expect player.press(each("n", "\x1b")) == screen and player.app == before
+}
+
 test "q asks from the moment that the first turn ends, and until the game does" {
   turns = each(0, 1, 31, 32)
   var player = Player.new()
@@ -563,6 +571,8 @@ test "whatever keys are pressed, the screen is true" (seed: u64, choices: List<u
     player.session.send_event(events[choice % events.size])
     frame = player.look()
     if player.session.has_quit() { return }
-    if player.app.page is :lagoon { screen_checks.expect_true_screen(frame, player.app) }
+    if player.app.page is :lagoon and not player.app.is_asking_to_quit {
+      screen_checks.expect_true_screen(frame, player.app)
+    }
   }
 }
