@@ -1,4 +1,5 @@
 // The text around the board: the header, the hand, the sidebar and the advice.
+import arrays
 import colors { ColorSupport }
 import extra/tui { Frame, Style }
 import ./app { App }
@@ -35,10 +36,10 @@ pub fn draw(app: App, palette: ColorSupport) -> Frame {
   draw_side(edit frame, app, :player, 4)
   draw_side(edit frame, app, :master, 9)
 
-  frame.put(sidebar_column + 1, 13, "Holds", muted)
+  frame.put(sidebar_column + 1, 14, "Holds", muted)
   frame.put(
     sidebar_column + 7,
-    13,
+    14,
     app.game.hand(:master).map(card => card.arrows()).join(" "),
     plain,
   )
@@ -150,6 +151,11 @@ fn draw_side(edit frame: Frame, app: App, side: Side, top: Int) {
     frame.append(state, style)
     if app.is_in_danger(id) { frame.put(width - 1, top + 1 + at, "!", alarm) }
   }
+
+  // A boat hides its square's number, and its own row has no room for it.
+  [skiff, cutter, barge] = arrays.map(fleet.boats_of(side), id => app.game.depth(app.position(id)))
+  frame.put(sidebar_column + 1, top + 4, "In depths ", muted)
+  frame.append("{skiff}, {cutter} and {barge}", plain)
 }
 
 fn condition(game: Game, id: BoatId) -> (Text, Style) {

@@ -181,15 +181,22 @@ fn boat_line(app: App, id: BoatId) -> Text {
   if boat.stranded_turns > 0 { "{line}!" } else { "{line} !" }
 }
 
+// Returns the depths under the three boats that start at this id, wherever they're drawn.
+fn depths_line(app: App, first: BoatId) -> Text {
+  depths = List.filled_by(3, at => app.game.depth(app.position(first + at)))
+  "In depths {depths[0]}, {depths[1]} and {depths[2]}"
+}
+
 // Returns the sidebar's lines, with one space between words.
 fn sidebar_lines(app: App) -> List<Text> {
   game = app.game
   var lines: List<Text> = ["Tide oldest first", tide_line(game), flood_line(game), ""]
   lines.push("You {game.score(:player)}")
   for id in 0..3 { lines.push(boat_line(app, id)) }
-  lines.append(["", "Harbor master {game.score(:master)}"])
+  lines.append([depths_line(app, 0), "Harbor master {game.score(:master)}"])
   for id in 3..6 { lines.push(boat_line(app, id)) }
-  lines.append(["Holds {game.hand(:master).map(card => arrows(card)).join(" ")}", "", "Log"])
+  lines.push(depths_line(app, 3))
+  lines.append(["Holds {game.hand(:master).map(card => arrows(card)).join(" ")}", "Log"])
   for line in app.log().last_items(6) { lines.push(line.trim()) }
   lines.grow_to(22, "")
   lines

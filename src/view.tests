@@ -75,6 +75,21 @@ test "the screen shows the lagoon, with each side's boats" {
   expect drawn_on(screen, square_at(2, 7), 1) == `\1/`
 }
 
+// Returns a row of the sidebar, with one space between words.
+fn sidebar(screen: Str, row: Int) -> Text {
+  var text = ""
+  for char in screen.lines()[row].pad_end(80).char_list()[56..] { text.push_char(char) }
+  text.words().list().join(" ")
+}
+
+test "the sidebar gives the depth under each boat" {
+  var player = Player.new(6)
+  screen = player.press("1")
+  expect sidebar(screen, 8) == "In depths 3, 3 and 3"
+  expect sidebar(screen, 13) == "In depths 5, 5 and 7"
+  expect sidebar(player.press("k\r"), 8) == "In depths 1, 3 and 3"
+}
+
 test "the depths and the highlights are those of the card that's selected" {
   var player = Player.new(u64(each(0..3)))
   for slot in [0, 1, 2, 3, 0] {
