@@ -169,6 +169,19 @@ pub fn App.move_cursor(edit self, dx: Int, dy: Int) {
   @cursor = chart.square_at(column, row)
 }
 
+// Moves the cursor to the next square, in reading order, where the selected boat would deliver.
+pub fn App.seek_delivery(edit self) {
+  boat = @game.boats[@boat]
+  berths = @highlights().filter(square => fleet.is_berth(square, boat.bound_for))
+  next = berths.first_where(square => square > @cursor) else berths.first()
+  if next is some(square) {
+    @cursor = square
+    @notice.clear()
+  } else {
+    @notice = "The {boat.kind.name} has no ★ to go to."
+  }
+}
+
 // Sails the selected boat to the cursor, or says why it can't.
 pub fn App.sail(edit self) {
   // The move is made if its square is highlighted, and nothing happens otherwise.

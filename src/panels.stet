@@ -215,5 +215,7 @@ fn prospect(app: App) -> Text {
 fn keys(app: App) -> Str {
   if app.game.is_over() { return "" }
   if app.is_masters_turn() { return "Enter hurry  ? rules  q quit" }
-  "1-4 card  Tab boat  arrows aim  Enter sail  u undo  e end turn  ? rules  q quit"
+
+  // There's no room for Enter here, and the advice says what it would do.
+  "1-4 card  Tab boat  arrows aim  s ★  u undo  e end turn  ? rules  q quit"
 }

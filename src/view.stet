@@ -96,6 +96,7 @@ fn players_keys(edit app: App) {
 
   if ui.is_pressed(:tab) { app.cycle_boat(1) }
   if ui.is_pressed(:tab, mods: :shift) { app.cycle_boat(-1) }
+  if ui.is_pressed(:char('s')) { app.seek_delivery() }
   if ui.is_pressed(:char('u')) or ui.is_pressed(:backspace) { app.undo() }
   if ui.is_pressed(:char('e')) { app.end_turn() }
   if is_confirmed() {

@@ -306,6 +306,28 @@ test "each arrow and its letter move the cursor one square that way" {
   expect player.app.cursor == square_at(column, row)
 }
 
+test "s goes round the selected boat's ★s, and says so if it has none" {
+  var player = Player.new(10)
+  expect player.press("s").contains("The skiff has no ★ to go to.")
+  _ = player.press("4")
+  for square in [square_at(1, 1), square_at(3, 1), square_at(1, 1)] {
+    expect drawn_on(player.press("s"), square, 0).contains("★") and player.app.cursor == square
+  }
+
+  expect player.press("\ts").contains("The cutter has no ★ to go to.")
+  expect player.app.cursor == square_at(2, 1)
+}
+
+test "s goes to the next ★ in reading order, wherever the cursor is" {
+  var player = Player.new(10)
+  _ = player.press("4")
+  for from in 0..99 {
+    _ = player.press(steering(player.app.cursor, from) + "s")
+    is_between = square_at(1, 1) <= from < square_at(3, 1)
+    expect player.app.cursor == if is_between { square_at(3, 1) } else { square_at(1, 1) }
+  }
+}
+
 test "Backspace takes back a move too" {
   var player = Player.new()
   expect drawn_on(player.press("1k\r\x7f"), square_at(2, 7), 1) == `\1/`
@@ -358,6 +380,7 @@ test "no key plays for the master, or takes back what it has done, at any moment
       "\x7f",
       "e",
       "n",
+      "s",
     ] {
       _ = player.press(key)
       expect player.app == before
