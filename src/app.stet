@@ -2,10 +2,12 @@
 //
 // Selecting a card really plays it, on the game that the screen shows. So there's no separate
 // preview that could disagree with the rules, and changing one's mind goes back to an earlier game.
+// A forecast really plays its cards too, but on a copy that's only drawn.
 import ./cards { Slot }
 import ./chart { Pier, Square }
 import ./fleet { Boat, BoatId, Side }
 import ./game as rules { Game }
+import ./lookahead
 import ./master { Move }
 import ./news
 import ./wind { Card }
@@ -13,6 +15,13 @@ import ./wind { Card }
 // A move of the master's that's being shown. The boat is drawn at `route[at]`, and it only moves in
 // the game when it gets to the end.
 data Voyage { boat: BoatId, route: List<Square>, at: Size = 0 }
+
+pub type Forecast {
+  // Which of the master's cards is being tried.
+  pub readonly answer: Slot = 0,
+  // The selected boat, the cursor and the notice that closing the forecast brings back.
+  left_off: (BoatId, Square, Text),
+}
 
 pub type Page = lagoon | rules
 
@@ -30,6 +39,7 @@ pub type App {
   pub readonly cursor: Square,
   // Why the last key did nothing.
   pub readonly notice: Text = "",
+  pub readonly forecast: Forecast? = none,
   // The master's moves that are still to be shown.
   planned: List<Move> = [],
   voyage: Voyage? = none,
@@ -60,27 +70,40 @@ pub fn App.new(seed: u64) -> App {
 
 pub fn App.is_players_turn(self) -> Bool { not @game.is_over() and @game.mover() is :player }
 
-// Returns the squares that the selected boat can sail to with the selected card.
-pub fn App.highlights(self) -> List<Square> {
-  claim every square: Square { result.has(square) == @game.may_sail(@boat, square) }
+// Returns the game whose tide and boats are on the screen. Take the hands from `game` instead.
+pub fn App.shown_game(self) -> Game {
+  forecast = @forecast else return @game
+  lookahead.game_after(@game, forecast.answer, none)
+}
 
-  @game.destinations(@boat)
+// Returns the squares that the selected boat can sail to with the selected card. A forecast has
+// none.
+pub fn App.highlights(self) -> List<Square> {
+  claim every square: Square {
+    result.has(square) == (@forecast is none and @game.may_sail(@boat, square))
+  }
+
+  if @forecast is none { @game.destinations(@boat) } else { [] }
 }
 
 // Returns the gale to warn the player of, if this boat were to end the turn on `square`.
 pub fn App.warning(self, id: BoatId, square: Square) -> Card? {
   // The player is warned of every threat to their boats once they've selected a card, so long as
-  // they have another turn to lose, and of nothing else.
+  // they have another turn to lose, and of nothing else. A forecast has no warnings.
   claim result
-    == if id < 3 and @game.turn % 2 == 0 and @game.slot is not none and @game.turn + 2 < 32 {
-      @game.stranding_threat(@game.boats[id], square)
-    } else {
-      none
-    }
+    == if @forecast is none
+        and id < 3
+        and @game.turn % 2 == 0
+        and @game.slot is not none
+        and @game.turn + 2 < 32 {
+          @game.stranding_threat(@game.boats[id], square)
+        } else {
+          none
+        }
 
   boat = @game.boats[id]
   if boat.side is :master or not @is_players_turn() or @game.slot is none { return none }
-  if @game.round() == rules.rounds { return none }
+  if @game.round() == rules.rounds or @forecast is not none { return none }
   @game.stranding_threat(boat, square)
 }
 
@@ -93,7 +116,7 @@ pub fn App.is_in_danger(self, id: BoatId) -> Bool {
 // the master holds. That covers boats that haven't sailed, are aground or are stranded already.
 pub fn danger_comes_true(app: App, id: BoatId, answer: Slot) -> Bool {
   require app.is_players_turn() and app.game.slot is not none and id < 3
-  require app.game.round() < 16
+  require app.game.round() < 16 and app.forecast is none
   claim result
 
   (was_shown, warning) = (app.is_in_danger(id), app.warning(id, app.game.boats[id].square))
@@ -113,6 +136,7 @@ pub fn App.has_finished_sailing(self) -> Bool {
 
 // Starts the turn again with this card, which takes back any moves.
 pub fn App.select_card(edit self, slot: Slot) {
+  require @forecast is none
   claim succeeds == not @game.is_over()
   claim if succeeds {
     @game.slot == slot
@@ -184,6 +208,8 @@ pub fn App.seek_delivery(edit self) {
 
 // Sails the selected boat to the cursor, or says why it can't.
 pub fn App.sail(edit self) {
+  require @forecast is none
+
   // The move is made if its square is highlighted, and nothing happens otherwise.
   claim if (old self).highlights().has(old @cursor) {
     @game.boats[old @boat].square == old @cursor and @game.boats[old @boat].has_sailed
@@ -212,6 +238,7 @@ pub fn App.sail(edit self) {
 
 // Takes back the last move, or the card if there's no move.
 pub fn App.undo(edit self) {
+  require @forecast is none
   claim @turn_start == old @turn_start
   claim if (old @before_moves).last() is some(latest) {
     (@game, @boat) == latest and old @before_moves == @before_moves + [latest]
@@ -226,6 +253,8 @@ pub fn App.undo(edit self) {
 
 // Ends the player's turn, or says why it can't end yet.
 pub fn App.end_turn(edit self) {
+  require @forecast is none
+
   // Once a card is selected the turn always ends, and what's on the board is what counts.
   claim if old @game.slot is none {
     @game == old @game
@@ -256,6 +285,30 @@ fn App.pass_the_turn(edit self) {
   @turn_start = @game
   @before_moves.clear()
   @select_boat(own_boats[0])
+}
+
+// Opens the forecast on the master's first card, or says why it can't.
+pub fn App.open_forecast(edit self) {
+  require @is_players_turn() and @forecast is none
+
+  if lookahead.is_possible(@game) {
+    @forecast = Forecast { left_off: (@boat, @cursor, replace(edit @notice, "")) }
+  } else if @game.round() == rules.rounds {
+    @notice = "You have no next turn."
+  } else {
+    @notice = rules.Refusal.no_card.message
+  }
+}
+
+pub fn App.try_next_answer(edit self) {
+  edit forecast = @forecast else panic("the forecast is open")
+  forecast.answer = (forecast.answer + 1) % cards.hand_size
+  @notice.clear()
+}
+
+pub fn App.close_forecast(edit self) {
+  forecast = @forecast.take() else panic("the forecast is open")
+  (@boat, @cursor, @notice) = forecast.left_off
 }
 
 pub fn App.is_masters_turn(self) -> Bool { not @game.is_over() and @game.mover() is :master }

@@ -4,6 +4,7 @@ import extra/tui { Color, Frame, Style }
 import ./app { App }
 import ./chart { Square }
 import ./fleet { Boat, BoatId, Side }
+import ./game as rules { Game }
 
 const cell_width = 5
 const cell_height = 2
@@ -60,12 +61,12 @@ fn highlight_style(palette: ColorSupport, depth: Int) -> Style {
   Style { color: :numbered(234), background: highlight_color(depth) }
 }
 
-fn ground_cell(app: App, square: Square, palette: ColorSupport) -> Cell {
+fn ground_cell(app: App, game: Game, square: Square, palette: ColorSupport) -> Cell {
   if chart.pier_at(square) is some(pier) {
-    is_target = app.is_players_turn() and app.game.boats[app.boat].bound_for == pier
+    is_target = app.is_players_turn() and game.boats[app.boat].bound_for == pier
     return Cell {
       top: if is_target { "»{pier.letter}«" } else { "═{pier.letter}═" },
-      bottom: "■→{app.game.waiting_cargo(pier).letter}",
+      bottom: "■→{game.waiting_cargo(pier).letter}",
       edge: "║",
       style: if is_target { Style { ..pier_style, background: target_color } } else { pier_style },
     }
@@ -75,7 +76,7 @@ fn ground_cell(app: App, square: Square, palette: ColorSupport) -> Cell {
     return Cell { top: "♣ ♣", bottom: " ♣ ", style: land_style(palette) }
   }
 
-  depth = app.game.depth(square)
+  depth = game.depth(square)
   if depth == 0 {
     return Cell { top: "░░░", bottom: "░░░", edge: "░", style: mud_style }
   }
@@ -105,11 +106,11 @@ fn highlighted(
 
 // A boat's hull has the depth that it needs, and its sail has the pier that it's bound for. A !
 // takes the place of the mast if the master could strand it there.
-fn boat_cell(app: App, id: BoatId) -> Cell {
-  boat = app.game.boats[id]
+fn boat_cell(app: App, game: Game, id: BoatId) -> Cell {
+  boat = game.boats[id]
   (sail, mast) = if boat.stranded_turns > 0 {
     ("×", "×")
-  } else if app.game.is_afloat(id) {
+  } else if game.is_afloat(id) {
     ("◢", "▌")
   } else {
     (" ", "×")
@@ -147,10 +148,11 @@ fn put_edges(edit frame: Frame, square: Square, corners: [Str; 4], style: Style)
 
 pub fn draw(app: App, palette: ColorSupport) -> Frame {
   var frame = Frame.new((width, height))
+  game = app.shown_game()
   highlights = app.highlights()
   route = app.game.route(app.boat, app.cursor) else []
   for square in 0..chart.square_count {
-    var cell = ground_cell(app, square, palette)
+    var cell = ground_cell(app, game, square, palette)
     if highlights.has(square) {
       cell = highlighted(cell, app, square, route.has(square), palette)
     }
@@ -166,6 +168,9 @@ pub fn draw(app: App, palette: ColorSupport) -> Frame {
     }
   }
 
-  for id in 0..fleet.boat_count { put_middle(edit frame, app.position(id), boat_cell(app, id)) }
+  for id in 0..fleet.boat_count {
+    put_middle(edit frame, app.position(id), boat_cell(app, game, id))
+  }
+
   frame
 }

@@ -2,7 +2,7 @@
 import arrays
 import colors { ColorSupport }
 import extra/tui { Frame, Style }
-import ./app { App }
+import ./app { App, Forecast }
 import ./board
 import ./fleet { BoatId, Side }
 import ./game as rules { Game }
@@ -23,6 +23,7 @@ const plain = Style {}
 const muted = Style { dim: true }
 const heading = Style { bold: true }
 const alarm = Style { color: :red, bold: true }
+const chosen = Style { color: :yellow, bold: true }
 
 // Returns the whole screen.
 pub fn draw(app: App, palette: ColorSupport) -> Frame {
@@ -30,19 +31,18 @@ pub fn draw(app: App, palette: ColorSupport) -> Frame {
   frame.put(0, 0, "Harbor of Wind Tides", Style { color: :cyan, bold: true })
   round = "Round {app.game.round()} of {rules.rounds}"
   frame.put(board.width - round.size - 2, 0, round, plain)
+  if app.forecast is not none {
+    frame.put(24, 0, " Forecast ", Style { ..chosen, reverse: true })
+  }
+
   frame.put_frame(0, 1, board.draw(app, palette))
   draw_hand(edit frame, app)
-  draw_tide(edit frame, app.game)
-  draw_side(edit frame, app, :player, 4)
-  draw_side(edit frame, app, :master, 9)
+  shown = app.shown_game()
+  draw_tide(edit frame, shown)
+  draw_side(edit frame, app, shown, :player, 4)
+  draw_side(edit frame, app, shown, :master, 9)
+  draw_masters_hand(edit frame, app)
 
-  frame.put(sidebar_column + 1, 14, "Holds", muted)
-  frame.put(
-    sidebar_column + 7,
-    14,
-    app.game.hand(:master).map(card => card.arrows()).join(" "),
-    plain,
-  )
   frame.put(sidebar_column, log_row - 1, "Log", heading)
   for at, line in app.log().last_items(log_size) {
     frame.put(sidebar_column, log_row + at, line, plain)
@@ -81,21 +81,33 @@ fn draw_closing_box(edit frame: Frame, app: App) {
 
 fn draw_hand(edit frame: Frame, app: App) {
   for slot, card in app.game.hand(:player) {
-    face = card.title().pad_end(card_width - 4)
-    is_selected = app.is_players_turn() and app.game.slot == slot
+    is_played = app.is_players_turn() and app.game.slot == slot
+
+    // By the time that a forecast shows, the card that's being played has been replaced.
+    is_face_down = is_played and app.forecast is not none
+    is_selected = is_played and not is_face_down
+    face =
+      (if is_face_down { "▒".repeat(card_width - 5) } else { card.title() }).pad_end(card_width - 4)
     lines = if is_selected {
       ["┏━ {slot + 1} ━━━━━━━┓", "┃ {face}┃", "┗━━━━━━━━━━━┛"]
     } else {
       ["╭─ {slot + 1} ───────╮", "│ {face}│", "╰───────────╯"]
     }
 
-    style = if is_selected {
-      Style { color: :yellow, bold: true }
-    } else {
-      Style { dim: not app.is_players_turn() }
-    }
-
+    style = if is_selected { chosen } else { Style { dim: not app.is_players_turn() } }
     for at, line in lines { frame.put(slot * card_width, hand_row + at, line, style) }
+  }
+}
+
+// The card that a forecast is trying is in brackets.
+fn draw_masters_hand(edit frame: Frame, app: App) {
+  frame.put(sidebar_column + 1, 14, "Holds", muted)
+  for slot, card in app.game.hand(:master) {
+    if app.forecast?.answer == slot {
+      frame.append(" [{card.arrows()}]", chosen)
+    } else {
+      frame.append(" {card.arrows()}", plain)
+    }
   }
 }
 
@@ -108,7 +120,7 @@ fn draw_tide(edit frame: Frame, game: Game) {
   latest = game.played.last_items(3)
   for at, card in latest {
     if at == latest.size - 1 and game.wind() is not none {
-      frame.append(" [{card.arrows()}]", Style { color: :yellow, bold: true })
+      frame.append(" [{card.arrows()}]", chosen)
     } else {
       frame.append(" {card.arrows()} ", Style {
         dim: at == 0 and latest.size == 3 and game.wind() is none,
@@ -129,31 +141,26 @@ fn flood(tide: Tide) -> Text {
   }
 }
 
-fn draw_side(edit frame: Frame, app: App, side: Side, top: Int) {
+fn draw_side(edit frame: Frame, app: App, game: Game, side: Side, top: Int) {
   name = if side is :player { " You" } else { " Harbor master" }
   frame.put(
     sidebar_column,
     top,
-    name.pad_end(19) + "{app.game.score(side)} ".pad_start(5),
+    name.pad_end(19) + "{game.score(side)} ".pad_start(5),
     board.side_style(side),
   )
   for at, id in fleet.boats_of(side) {
-    boat = app.game.boats[id]
+    boat = game.boats[id]
     is_selected = app.is_players_turn() and id == app.boat
     line = "{if is_selected { "▸" } else { " " }}{boat.kind.title.pad_end(6)} to {boat.bound_for.letter} "
-    frame.put(
-      sidebar_column,
-      top + 1 + at,
-      line,
-      if is_selected { Style { color: :yellow, bold: true } } else { plain },
-    )
-    (state, style) = condition(app.game, id)
+    frame.put(sidebar_column, top + 1 + at, line, if is_selected { chosen } else { plain })
+    (state, style) = condition(game, id)
     frame.append(state, style)
     if app.is_in_danger(id) { frame.put(width - 1, top + 1 + at, "!", alarm) }
   }
 
   // A boat hides its square's number, and its own row has no room for it.
-  [skiff, cutter, barge] = arrays.map(fleet.boats_of(side), id => app.game.depth(app.position(id)))
+  [skiff, cutter, barge] = arrays.map(fleet.boats_of(side), id => game.depth(app.position(id)))
   frame.put(sidebar_column + 1, top + 4, "In depths ", muted)
   frame.append("{skiff}, {cutter} and {barge}", plain)
 }
@@ -169,6 +176,7 @@ fn condition(game: Game, id: BoatId) -> (Text, Style) {
 
 fn advice(app: App) -> Text {
   if not app.notice.is_empty() { return app.notice }
+  if app.forecast is some(forecast) { return forecast_advice(app, forecast) }
   if app.game.is_over() { return verdict(app.game) }
   if app.is_masters_turn() {
     card = app.game.wind() else return "The harbor master studies the sky..."
@@ -185,6 +193,11 @@ fn advice(app: App) -> Text {
 
   refusal = app.game.refusal(app.boat, app.cursor)
   "Depth {app.game.depth(app.cursor)}. {if refusal is some(reason) { reason.message } else { prospect(app) }}"
+}
+
+fn forecast_advice(app: App, forecast: Forecast) -> Text {
+  answer = app.game.hand(:master)[forecast.answer]
+  "Depth {app.shown_game().depth(app.cursor)}. If the master plays {answer.title()}."
 }
 
 pub fn verdict(game: Game) -> Text {
@@ -215,7 +228,10 @@ fn prospect(app: App) -> Text {
 fn keys(app: App) -> Str {
   if app.game.is_over() { return "" }
   if app.is_masters_turn() { return "Enter hurry  ? rules  q quit" }
+  if app.forecast is not none {
+    return "f master's card  Tab boat  arrows aim  Esc back  ? rules  q quit"
+  }
 
   // There's no room for Enter here, and the advice says what it would do.
-  "1-4 card  Tab boat  arrows aim  s ★  u undo  e end turn  ? rules  q quit"
+  "1-4 card  Tab boat  arrows aim  s ★  f forecast  u undo  e end  ? rules  q quit"
 }

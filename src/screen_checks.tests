@@ -1,6 +1,6 @@
 // Checks a screen against the game that it shows. Nothing here calls the code that draws.
 import extra/tui { Color, Frame }
-import ./app { App }
+import ./app { App, Forecast }
 import ./chart { Pier, Square }
 import ./fleet { BoatId }
 import ./game { Game }
@@ -38,6 +38,15 @@ fn touches(square: Square, pier: Pier) -> Bool {
   (square % 11 - pier.square % 11).abs() <= 1 and (square / 11 - pier.square / 11).abs() <= 1
 }
 
+// Returns the game that has to be on show. In a forecast, this plays its cards out.
+fn game_to_show(app: App) -> Game {
+  var game = copy app.game
+  forecast = app.forecast else return game
+  game.end_turn() catch _ { panic("a forecast needs a card") }
+  game.play(forecast.answer) catch _ { panic("the master may play any of its cards") }
+  game
+}
+
 // A stranding is only worth a warning if the player has another turn to lose.
 fn has_turn_to_lose(game: Game) -> Bool { game.turn + 2 < 32 }
 
@@ -48,6 +57,7 @@ fn threat_to_show(game: Game, id: BoatId, square: Square) -> Card? {
 // A boat has to show ! if ending the turn now would let the master strand it. This plays that out.
 fn needs_warning(app: App, id: BoatId) -> Bool {
   if id >= 3 or not app.is_players_turn() or not has_turn_to_lose(app.game) { return false }
+  if app.forecast is not none { return false }
   var ended = copy app.game
   ended.end_turn() catch _ { return false }  // No card is selected.
   for answer in 0..4 {
@@ -60,9 +70,9 @@ fn needs_warning(app: App, id: BoatId) -> Bool {
 }
 
 // Returns the two lines of a boat.
-fn boat_lines(app: App, id: BoatId) -> (Text, Text) {
-  boat = app.game.boats[id]
-  is_aground = app.game.depth(boat.square) < id % 3 + 1
+fn boat_lines(app: App, game: Game, id: BoatId) -> (Text, Text) {
+  boat = game.boats[id]
+  is_aground = game.depth(boat.square) < id % 3 + 1
   sail = if needs_warning(app, id) {
     if boat.stranded_turns > 0 { "×!" } else { "◢!" }
   } else if boat.stranded_turns > 0 {
@@ -77,7 +87,7 @@ fn boat_lines(app: App, id: BoatId) -> (Text, Text) {
 }
 
 // Returns the two lines of a square that isn't a destination and has no boat on it.
-fn ground_lines(app: App, square: Square) -> (Text, Text) {
+fn ground_lines(app: App, game: Game, square: Square) -> (Text, Text) {
   if Pier.all.first_where(pier => pier.square == square) is some(pier) {
     is_target = app.is_players_turn() and app.game.boats[app.boat].bound_for == pier
     name = if is_target { "»{letter(pier)}«" } else { "═{letter(pier)}═" }
@@ -85,7 +95,7 @@ fn ground_lines(app: App, square: Square) -> (Text, Text) {
   }
 
   if chart.seabed(square) is none { return ("♣ ♣", " ♣ ") }
-  depth = app.game.depth(square)
+  depth = game.depth(square)
   if depth == 0 { return ("░░░", "░░░") }
   (if app.wake.has(square) { "~~~" } else { "   " }, "{depth} ".pad_start(3))
 }
@@ -98,16 +108,17 @@ fn destination_mark(app: App, square: Square, route: [Square]) -> Text {
 
 // Checks what's on each square, its color, and whether it has the cursor.
 fn expect_true_board(screen: Screen, app: App) {
-  destinations = app.game.destinations(app.boat)
+  game = game_to_show(app)
+  destinations = if app.forecast is none { app.game.destinations(app.boat) } else { [] }
   route = app.game.route(app.boat, app.cursor) else []
   positions = List.filled_by(6, id => app.position(id))
   for square in 0..99 {
-    var lines = ground_lines(app, square)
+    var lines = ground_lines(app, game, square)
     if destinations.has(square) { lines.0 = destination_mark(app, square, route) }
 
     (left, top) = (square % 11 * 5, 1 + square / 11 * 2)
     if positions.find(square) is some(id) {
-      lines = boat_lines(app, id)
+      lines = boat_lines(app, game, id)
       is_selected = app.is_players_turn() and id == app.boat
       color = if is_selected { selection_color } else { side_colors[id / 3] }
       expect screen.backgrounds[top][left + 2] == color
@@ -158,8 +169,8 @@ fn flood_line(game: Game) -> Text {
   if shore.is_empty() { "Level water" } else { "High in the {shore}" }
 }
 
-fn boat_line(app: App, id: BoatId) -> Text {
-  (boat, game) = (app.game.boats[id], app.game)
+fn boat_line(app: App, game: Game, id: BoatId) -> Text {
+  boat = game.boats[id]
   (name, draft, speed) = [("Skiff", 1, 3), ("Cutter", 2, 2), ("Barge", 3, 1)][id % 3]
   state = if boat.stranded_turns > 0 {
     " stranded {boat.stranded_turns}"
@@ -182,21 +193,30 @@ fn boat_line(app: App, id: BoatId) -> Text {
 }
 
 // Returns the depths under the three boats that start at this id, wherever they're drawn.
-fn depths_line(app: App, first: BoatId) -> Text {
-  depths = List.filled_by(3, at => app.game.depth(app.position(first + at)))
+fn depths_line(app: App, game: Game, first: BoatId) -> Text {
+  depths = List.filled_by(3, at => game.depth(app.position(first + at)))
   "In depths {depths[0]}, {depths[1]} and {depths[2]}"
+}
+
+// This is always the hand that the master really holds.
+fn holds_line(app: App) -> Text {
+  var line = "Holds"
+  for slot, card in app.game.hand(:master) {
+    line.add(if app.forecast?.answer == slot { " [{arrows(card)}]" } else { " {arrows(card)}" })
+  }
+
+  line
 }
 
 // Returns the sidebar's lines, with one space between words.
 fn sidebar_lines(app: App) -> List<Text> {
-  game = app.game
+  game = game_to_show(app)
   var lines: List<Text> = ["Tide oldest first", tide_line(game), flood_line(game), ""]
   lines.push("You {game.score(:player)}")
-  for id in 0..3 { lines.push(boat_line(app, id)) }
-  lines.append([depths_line(app, 0), "Harbor master {game.score(:master)}"])
-  for id in 3..6 { lines.push(boat_line(app, id)) }
-  lines.push(depths_line(app, 3))
-  lines.append(["Holds {game.hand(:master).map(card => arrows(card)).join(" ")}", "Log"])
+  for id in 0..3 { lines.push(boat_line(app, game, id)) }
+  lines.append([depths_line(app, game, 0), "Harbor master {game.score(:master)}"])
+  for id in 3..6 { lines.push(boat_line(app, game, id)) }
+  lines.append([depths_line(app, game, 3), holds_line(app), "Log"])
   for line in app.log().last_items(6) { lines.push(line.trim()) }
   lines.grow_to(22, "")
   lines
@@ -223,21 +243,31 @@ fn advice_line(app: App) -> Text {
   "{depth} Enter {outcome}. The master's {title(threat)} would strand it!"
 }
 
+fn forecast_advice_line(app: App, forecast: Forecast) -> Text {
+  depth = "Depth {game_to_show(app).depth(app.cursor)}."
+  "{depth} If the master plays {title(app.game.hand(:master)[forecast.answer])}."
+}
+
 // Checks the round, the sidebar, the player's hand and the advice.
 fn expect_true_panels(screen: Screen, app: App) {
   game = app.game
-  expect screen.words(0, 30, 55) == "Round {min(game.turn / 2 + 1, 16)} of 16"
+  round = "Round {min(game.turn / 2 + 1, 16)} of 16"
+  expect screen.words(0, 20, 55) == if app.forecast is none { round } else { "Forecast {round}" }
   expect List.filled_by(22, row => screen.words(row, 56, 80)) == sidebar_lines(app)
   expect [screen.backgrounds[4][57], screen.backgrounds[9][57]] == side_colors
   for slot, card in game.hand(:player) {
-    edge = if app.is_players_turn() and game.slot == slot { "┃" } else { "│" }
+    is_marked = app.forecast is none and app.is_players_turn() and game.slot == slot
+    edge = if is_marked { "┃" } else { "│" }
+    face = if app.forecast is not none and game.slot == slot { "▒▒▒▒▒▒▒▒▒" } else { title(card) }
     expect screen.words(19, slot * 14, slot * 14 + 13).contains(" {slot + 1} ")
-    expect screen.words(20, slot * 14, slot * 14 + 13) == "{edge} {title(card)} {edge}"
+    expect screen.words(20, slot * 14, slot * 14 + 13) == "{edge} {face} {edge}"
   }
 
   advice = screen.words(22, 0, 80)
   if not app.notice.is_empty() {
     expect advice == app.notice
+  } else if app.forecast is some(forecast) {
+    expect advice == forecast_advice_line(app, forecast)
   } else if game.is_over() {
     expect advice.contains("{game.score(:player)}") and advice.contains("{game.score(:master)}")
   } else if game.slot is none {

@@ -46,7 +46,9 @@ pub fn show(edit app: App, size: (Int, Int), palette: ColorSupport) {
 }
 
 fn lagoon(edit app: App) {
-  if app.is_players_turn() {
+  if app.forecast is not none {
+    forecast_keys(edit app)
+  } else if app.is_players_turn() {
     players_keys(edit app)
   } else if app.is_masters_turn() {
     masters_turn(edit app)
@@ -88,6 +90,22 @@ fn players_keys(edit app: App) {
     }
   }
 
+  aiming_keys(edit app)
+  if ui.is_pressed(:char('u')) or ui.is_pressed(:backspace) { app.undo() }
+  if ui.is_pressed(:char('e')) { app.end_turn() }
+  if ui.is_pressed(:char('f')) { app.open_forecast() }
+  if is_confirmed() {
+    if app.has_finished_sailing() { app.end_turn() } else { app.sail() }
+  }
+}
+
+fn forecast_keys(edit app: App) {
+  aiming_keys(edit app)
+  if ui.is_pressed(:char('f')) { app.try_next_answer() }
+  if is_confirmed() or ui.is_pressed(:escape) { app.close_forecast() }
+}
+
+fn aiming_keys(edit app: App) {
   for arrow in Arrow.all {
     if ui.is_pressed(arrow.key) or ui.is_pressed(:char(arrow.letter)) {
       app.move_cursor(arrow.dx, arrow.dy)
@@ -97,11 +115,6 @@ fn players_keys(edit app: App) {
   if ui.is_pressed(:tab) { app.cycle_boat(1) }
   if ui.is_pressed(:tab, mods: :shift) { app.cycle_boat(-1) }
   if ui.is_pressed(:char('s')) { app.seek_delivery() }
-  if ui.is_pressed(:char('u')) or ui.is_pressed(:backspace) { app.undo() }
-  if ui.is_pressed(:char('e')) { app.end_turn() }
-  if is_confirmed() {
-    if app.has_finished_sailing() { app.end_turn() } else { app.sail() }
-  }
 }
 
 fn masters_turn(edit app: App) {

@@ -291,6 +291,84 @@ test "a position that has warnings in round 15 has none in round 16" {
   }
 }
 
+// Returns the cards in the tide, with no brackets.
+fn tide_on(screen: Str) -> Text { sidebar(screen, 1).replace("[", "").replace("]", "") }
+
+// Returns the squares that show this mark.
+fn marked(screen: Str, mark: Str) -> List<Int> {
+  List.filled_by(99, square => square).filter(square => drawn_on(screen, square, 0).contains(mark))
+}
+
+// Returns the word or two that say why each of the six boats can't sail, if there are any.
+fn troubles(screen: Str) -> List<Text> {
+  [5, 6, 7, 10, 11, 12].map(row => {
+    line = sidebar(screen, row)
+    ["aground", "stranded 1", "stranded 2"].filter(state => line.contains(state)).join("")
+  })
+}
+
+test "f shows what each of the master's cards would do, in turn" {
+  var player = Player.new(6)
+  expect player.press("f").contains("Pick a wind card first.")
+  first = player.press("1f")
+  expect first.contains("Forecast") and tide_on(first) == "→→ →→→"
+  expect sidebar(first, 14).starts_with("Holds [→→→] ↓↓") and first.contains("│ ▒▒▒▒▒▒▒▒▒ │")
+  expect sidebar(first, 8) == "In depths 1, 1 and 1"
+  expect troubles(first)[..3] == ["", "stranded 2", "stranded 2"]
+  for mark in ["·", "●", "★", "○", "☆", "!", "?"] { expect marked(first, mark).is_empty() }
+
+  second = player.press("f")
+  expect tide_on(second) == "→→ ↓↓" and sidebar(second, 14).starts_with("Holds →→→ [↓↓]")
+  expect troubles(second)[1] == "aground" and sidebar(second, 8).contains(", 1 and")
+  expect not second.contains("stranded")
+  expect player.press("fff") == first
+}
+
+test "Esc, Enter and Space close the forecast, and leave all as it was" {
+  var player = Player.new(6)
+
+  // The last of these leaves a refusal on show.
+  screen = player.press(each("1", "1k\r", "3\r\r\r", "1e\r2\tl", "1j\r"))
+  before = copy player.app
+  for keys in ["f", "f", "\t", "l", "k", shift_tab, "s"] { player.press_and_check(keys) }
+  expect player.press(each("\x1b", "\r", " ")) == screen and player.app == before
+}
+
+test "no other key does anything in the forecast" {
+  var player = Player.new(6)
+  _ = player.press("1k\rff")
+  before = copy player.app
+  listening = "fhjkls?\t\r\n \x1b"
+  for key in keys_that_dont_quit().filter(key => key.size == 1 and not listening.contains(key)) {
+    _ = player.press(key)
+    expect (key, player.app == before) == (key, true)
+  }
+}
+
+test "round 15 has a forecast, which waits behind a small terminal and q, and round 16 has none" {
+  var player = Player.new(u64(each(0..3)))
+  _ = player.press("1e\r".repeat(14) + "1")
+  tide = player.app.game.played.last_items(2).map(card => card.arrows())
+  screen = player.press("f")
+  expect tide_on(screen) == "{tide.join(" ")} {player.app.game.hand(:master)[0].arrows()}"
+
+  _ = player.resize(60, 20)
+  _ = player.press("f2\x1b")
+  expect player.resize(80, 24) == screen
+  expect player.press("q").contains("Abandon") and player.press("n") == screen
+
+  last = player.press("\re\r" + each("", "1") + "f")
+  expect last.contains("You have no next turn.") and not last.contains("Forecast")
+  expect last.contains("Round 16 of") and marked(last, "?").is_empty()
+  for row in 5..8 { expect not sidebar(last, row).contains("?") }
+}
+
+test "f does nothing once the game is over" {
+  var player = Player.new()
+  screen = player.press("1e\r".repeat(16))
+  expect player.press("f") == screen
+}
+
 test "the arrows and hjkl both steer, and Enter and Space both sail" {
   var player = Player.new()
   keys = each("1{up}\r", "1k ", "1hjlkk\r")
@@ -381,6 +459,7 @@ test "no key plays for the master, or takes back what it has done, at any moment
       "e",
       "n",
       "s",
+      "f",
     ] {
       _ = player.press(key)
       expect player.app == before
@@ -447,7 +526,7 @@ fn keys_that_dont_quit() -> List<Text> {
 
 test "on any page and at any stage, nothing changes while the terminal is too small" {
   var player = Player.new()
-  _ = player.press(each("", "1", "1k\r", "3\r\r\r", "1e", "?", "1e?", "1e\r".repeat(16)))
+  _ = player.press(each("", "1", "1k\r", "1f", "3\r\r\r", "1e", "?", "1e?", "1e\r".repeat(16)))
   for _ in 0..each(0, 1, 3) { player.wait(card_pause) }
   (app, screen) = (copy player.app, player.look().text())
 
@@ -517,7 +596,7 @@ test "q asks first if there's a game to lose" {
 
 test "backing out of quitting returns to the page that it was asked on" {
   var player = Player.new()
-  screen = player.press("1e\r" + each("", "1", "1e", "?", "1e?"))
+  screen = player.press("1e\r" + each("", "1", "1e", "1ff", "?", "1e?", "1ff?"))
   before = copy player.app
   expect player.press("q").contains("Abandon")
   expect player.press(each("n", "\x1b")) == screen and player.app == before
@@ -574,8 +653,9 @@ test "any game ends with the panels and the box whole, on a terminal of any size
 
 test "? shows the rules at any stage, and closing them goes back to it" {
   var player = Player.new()
-  screen =
-    player.press(each("", "1", "1k\r", "3\r\r\r", "1e", "1e\r".repeat(15), "1e\r".repeat(16)))
+  screen = player.press(
+    each("", "1", "1k\r", "1ff", "3\r\r\r", "1e", "1e\r".repeat(15), "1e\r".repeat(16))
+  )
   before = copy player.app
   expect player.press("?").contains("the master's gale could strand it.")
   expect player.press("\r") == screen and player.app == before
