@@ -19,6 +19,8 @@ data Voyage { boat: BoatId, route: List<Square>, at: Size = 0 }
 pub type Forecast {
   // Which of the master's cards is being tried.
   pub readonly answer: Slot = 0,
+  // Which of the player's cards follows it, if they've added one.
+  pub readonly next: Slot? = none,
   // The selected boat, the cursor and the notice that closing the forecast brings back.
   left_off: (BoatId, Square, Text),
 }
@@ -73,7 +75,7 @@ pub fn App.is_players_turn(self) -> Bool { not @game.is_over() and @game.mover()
 // Returns the game whose tide and boats are on the screen. Take the hands from `game` instead.
 pub fn App.shown_game(self) -> Game {
   forecast = @forecast else return @game
-  lookahead.game_after(@game, forecast.answer, none)
+  lookahead.game_after(@game, forecast.answer, forecast.next)
 }
 
 // Returns the squares that the selected boat can sail to with the selected card. A forecast has
@@ -84,6 +86,12 @@ pub fn App.highlights(self) -> List<Square> {
   }
 
   if @forecast is none { @game.destinations(@boat) } else { [] }
+}
+
+// Returns the squares that the selected boat could sail to in the forecast, which are none until
+// the player's next card is added.
+pub fn App.forecast_destinations(self) -> List<Square> {
+  if @forecast is none { [] } else { @shown_game().destinations(@boat) }
 }
 
 // Returns the gale to warn the player of, if this boat were to end the turn on `square`.
@@ -196,13 +204,14 @@ pub fn App.move_cursor(edit self, dx: Int, dy: Int) {
 // Moves the cursor to the next square, in reading order, where the selected boat would deliver.
 pub fn App.seek_delivery(edit self) {
   boat = @game.boats[@boat]
-  berths = @highlights().filter(square => fleet.is_berth(square, boat.bound_for))
+  berths =
+    @shown_game().destinations(@boat).filter(square => fleet.is_berth(square, boat.bound_for))
   next = berths.first_where(square => square > @cursor) else berths.first()
   if next is some(square) {
     @cursor = square
     @notice.clear()
   } else {
-    @notice = "The {boat.kind.name} has no ★ to go to."
+    @notice = "The {boat.kind.name} has no {if @forecast is none { "★" } else { "☆" }} to go to."
   }
 }
 
@@ -304,6 +313,17 @@ pub fn App.try_next_answer(edit self) {
   edit forecast = @forecast else panic("the forecast is open")
   forecast.answer = (forecast.answer + 1) % cards.hand_size
   @notice.clear()
+}
+
+// Adds the player's next card to the forecast, or removes it if it's there already.
+pub fn App.toggle_next_card(edit self, slot: Slot) {
+  edit forecast = @forecast else panic("the forecast is open")
+  if @game.slot == slot {
+    @notice = "That card isn't drawn yet."
+  } else {
+    forecast.next = if forecast.next == slot { none } else { slot }
+    @notice.clear()
+  }
 }
 
 pub fn App.close_forecast(edit self) {

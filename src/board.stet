@@ -104,6 +104,12 @@ fn highlighted(
   Cell { ..cell, top: " {mark}{warning}", style }
 }
 
+// A forecast's destinations are hollow, and keep the water's color, so they can't pass for real
+// ones.
+fn outlined(cell: Cell, boat: Boat, square: Square) -> Cell {
+  Cell { ..cell, top: if fleet.is_berth(square, boat.bound_for) { " ☆ " } else { " ○ " } }
+}
+
 // A boat's hull has the depth that it needs, and its sail has the pier that it's bound for. A !
 // takes the place of the mast if the master could strand it there.
 fn boat_cell(app: App, game: Game, id: BoatId) -> Cell {
@@ -149,12 +155,14 @@ fn put_edges(edit frame: Frame, square: Square, corners: [Str; 4], style: Style)
 pub fn draw(app: App, palette: ColorSupport) -> Frame {
   var frame = Frame.new((width, height))
   game = app.shown_game()
-  highlights = app.highlights()
+  (highlights, outlines) = (app.highlights(), app.forecast_destinations())
   route = app.game.route(app.boat, app.cursor) else []
   for square in 0..chart.square_count {
     var cell = ground_cell(app, game, square, palette)
     if highlights.has(square) {
       cell = highlighted(cell, app, square, route.has(square), palette)
+    } else if outlines.has(square) {
+      cell = outlined(cell, game.boats[app.boat], square)
     }
 
     put_middle(edit frame, square, cell)

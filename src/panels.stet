@@ -85,7 +85,7 @@ fn draw_hand(edit frame: Frame, app: App) {
 
     // By the time that a forecast shows, the card that's being played has been replaced.
     is_face_down = is_played and app.forecast is not none
-    is_selected = is_played and not is_face_down
+    is_selected = if app.forecast is some(forecast) { forecast.next == slot } else { is_played }
     face =
       (if is_face_down { "▒".repeat(card_width - 5) } else { card.title() }).pad_end(card_width - 4)
     lines = if is_selected {
@@ -196,8 +196,20 @@ fn advice(app: App) -> Text {
 }
 
 fn forecast_advice(app: App, forecast: Forecast) -> Text {
-  answer = app.game.hand(:master)[forecast.answer]
-  "Depth {app.shown_game().depth(app.cursor)}. If the master plays {answer.title()}."
+  game = app.shown_game()
+  boat = game.boats[app.boat]
+  outlook = if forecast.next is none {
+    answer = app.game.hand(:master)[forecast.answer]
+    "If the master plays {answer.title()}. Press 1 to 4 to add your next card."
+  } else if game.refusal(app.boat, app.cursor) is some(reason) {
+    reason.message
+  } else if fleet.is_berth(app.cursor, boat.bound_for) {
+    "The {boat.kind.name} could deliver here for {boat.kind.points} points."
+  } else {
+    "The {boat.kind.name} could {if app.cursor == boat.square { "stay" } else { "sail" }} here."
+  }
+
+  "Depth {game.depth(app.cursor)}. {outlook}"
 }
 
 pub fn verdict(game: Game) -> Text {
@@ -229,7 +241,7 @@ fn keys(app: App) -> Str {
   if app.game.is_over() { return "" }
   if app.is_masters_turn() { return "Enter hurry  ? rules  q quit" }
   if app.forecast is not none {
-    return "f master's card  Tab boat  arrows aim  Esc back  ? rules  q quit"
+    return "f master's card  1-4 yours  Tab boat  arrows aim  s ☆  Esc back  ? rules  q quit"
   }
 
   // There's no room for Enter here, and the advice says what it would do.

@@ -44,6 +44,10 @@ fn game_to_show(app: App) -> Game {
   forecast = app.forecast else return game
   game.end_turn() catch _ { panic("a forecast needs a card") }
   game.play(forecast.answer) catch _ { panic("the master may play any of its cards") }
+  next = forecast.next else return game
+  expect next != app.game.slot
+  game.end_turn() catch _ { panic("the master has played its card") }
+  game.play(next) catch _ { panic("the player may play any of their cards") }
   game
 }
 
@@ -110,11 +114,15 @@ fn destination_mark(app: App, square: Square, route: [Square]) -> Text {
 fn expect_true_board(screen: Screen, app: App) {
   game = game_to_show(app)
   destinations = if app.forecast is none { app.game.destinations(app.boat) } else { [] }
+  outlines = if app.forecast?.next is none { [] } else { game.destinations(app.boat) }
   route = app.game.route(app.boat, app.cursor) else []
   positions = List.filled_by(6, id => app.position(id))
   for square in 0..99 {
     var lines = ground_lines(app, game, square)
     if destinations.has(square) { lines.0 = destination_mark(app, square, route) }
+    if outlines.has(square) {
+      lines.0 = if touches(square, game.boats[app.boat].bound_for) { " ☆ " } else { " ○ " }
+    }
 
     (left, top) = (square % 11 * 5, 1 + square / 11 * 2)
     if positions.find(square) is some(id) {
@@ -244,8 +252,21 @@ fn advice_line(app: App) -> Text {
 }
 
 fn forecast_advice_line(app: App, forecast: Forecast) -> Text {
-  depth = "Depth {game_to_show(app).depth(app.cursor)}."
-  "{depth} If the master plays {title(app.game.hand(:master)[forecast.answer])}."
+  (game, to) = (game_to_show(app), app.cursor)
+  depth = "Depth {game.depth(to)}."
+  if forecast.next is none {
+    answer = title(app.game.hand(:master)[forecast.answer])
+    return "{depth} If the master plays {answer}. Press 1 to 4 to add your next card."
+  }
+
+  if game.refusal(app.boat, to) is some(reason) { return "{depth} {reason.message}" }
+  boat = game.boats[app.boat]
+  (name, points) = [("skiff", 2), ("cutter", 3), ("barge", 5)][app.boat]
+  if touches(to, boat.bound_for) {
+    return "{depth} The {name} could deliver here for {points} points."
+  }
+
+  "{depth} The {name} could {if to == boat.square { "stay" } else { "sail" }} here."
 }
 
 // Checks the round, the sidebar, the player's hand and the advice.
@@ -256,8 +277,8 @@ fn expect_true_panels(screen: Screen, app: App) {
   expect List.filled_by(22, row => screen.words(row, 56, 80)) == sidebar_lines(app)
   expect [screen.backgrounds[4][57], screen.backgrounds[9][57]] == side_colors
   for slot, card in game.hand(:player) {
-    is_marked = app.forecast is none and app.is_players_turn() and game.slot == slot
-    edge = if is_marked { "┃" } else { "│" }
+    marked = if app.forecast is some(forecast) { forecast.next } else { game.slot }
+    edge = if app.is_players_turn() and marked == slot { "┃" } else { "│" }
     face = if app.forecast is not none and game.slot == slot { "▒▒▒▒▒▒▒▒▒" } else { title(card) }
     expect screen.words(19, slot * 14, slot * 14 + 13).contains(" {slot + 1} ")
     expect screen.words(20, slot * 14, slot * 14 + 13) == "{edge} {face} {edge}"

@@ -3,7 +3,7 @@ import colors { ColorSupport }
 import extra/term_ui as ui
 import extra/tui { Frame, Key, Style }
 import ./app { App }
-import ./cards
+import ./cards { Slot }
 import ./panels
 import ./rules_page
 
@@ -83,9 +83,11 @@ fn put_centered(edit frame: Frame, screen: Frame) {
 
 fn is_confirmed() -> Bool { ui.is_pressed(:enter) or ui.is_pressed(:char(' ')) }
 
+fn is_card_pressed(slot: Slot) -> Bool { ui.is_pressed(:char(Char(u8('1' + slot)))) }
+
 fn players_keys(edit app: App) {
   for slot in 0..cards.hand_size {
-    if ui.is_pressed(:char(Char(u8('1' + slot)))) {
+    if is_card_pressed(slot) {
       app.select_card(slot) catch _ { panic("any card can begin a turn") }
     }
   }
@@ -100,6 +102,10 @@ fn players_keys(edit app: App) {
 }
 
 fn forecast_keys(edit app: App) {
+  for slot in 0..cards.hand_size {
+    if is_card_pressed(slot) { app.toggle_next_card(slot) }
+  }
+
   aiming_keys(edit app)
   if ui.is_pressed(:char('f')) { app.try_next_answer() }
   if is_confirmed() or ui.is_pressed(:escape) { app.close_forecast() }

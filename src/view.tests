@@ -1,6 +1,7 @@
 // A Session runs the view with no terminal.
 import extra/tui { Color, Frame }
 import ./chart { Square, square_at }
+import ./fleet { Side }
 import ./game { Game }
 import ./master
 import ./screen_checks
@@ -247,15 +248,18 @@ test "there's no warning of a gale that would only leave the boat aground" {
   expect not screen_after.contains("stranded")
 }
 
-// Plays a round as the master would for both sides.
-fn Player.play_round_well(edit self) {
-  plan = master.plan_turn(@app.game)
+// Selects a plan's card, and makes its moves.
+fn Player.follow(edit self, plan: master.Plan) {
   _ = @press("{plan.slot + 1}")
   for move in plan.moves {
     while @app.boat != move.boat { _ = @press("\t") }
     _ = @press(steering(@app.cursor, move.to) + "\r")
   }
+}
 
+// Plays a round as the master would for both sides.
+fn Player.play_round_well(edit self) {
+  @follow(master.plan_turn(@app.game))
   _ = @press("e\r")
 }
 
@@ -324,13 +328,99 @@ test "f shows what each of the master's cards would do, in turn" {
   expect player.press("fff") == first
 }
 
+test "1 to 4 add the player's next card to the forecast, and ○ shows where a boat could sail" {
+  var player = Player.new(6)
+  screen = player.press("1ff4")
+  expect tide_on(screen) == "→→ ↓↓ ←←" and screen.contains("┏━ 4 ━") and screen.count("┏") == 1
+  expect troubles(screen)[1] == "" and sidebar(screen, 8).contains(", 2 and")
+  expect marked(player.press("\t"), "○") == [square_at(3, 1), square_at(3, 2)]
+
+  refused = player.press("1")
+  expect refused.contains("That card isn't drawn yet.") and tide_on(refused) == "→→ ↓↓ ←←"
+
+  aground = player.press("3")
+  expect tide_on(aground) == "→→ ↓↓ →→" and troubles(aground)[1..3] == ["aground", "aground"]
+  expect marked(aground, "○").is_empty()
+
+  kept = player.press("f")
+  expect tide_on(kept) == "→→ ↑↑ →→" and troubles(kept)[..3] == ["aground", "", "aground"]
+  expect sidebar(kept, 8).contains(", 3 and")
+  expect tide_on(player.press("3")) == "→→ ↑↑"
+}
+
+test "☆ shows where a boat could deliver next turn, and s goes there" {
+  var player = Player.new(6)
+  before = player.press("1" + steering(square_at(2, 7), square_at(7, 2)) + "\r")
+  expect player.app.boat == 1
+  expect player.press("fs").contains("The cutter has no ☆ to go to.")
+
+  screen = player.press("f2{shift_tab}")
+  expect tide_on(screen) == "→→ ↓↓ ↑" and marked(screen, "☆") == [square_at(9, 3), square_at(10, 3)]
+  aimed = player.press("s")
+  expect player.app.cursor == square_at(9, 3) and aimed.contains("could deliver here for 2 points.")
+  expect player.press("e") == aimed and player.press("u") == aimed
+
+  expect player.press("\r") == before
+  expect player.app.boat == 1 and not player.app.game.boats[1].has_sailed
+  expect drawn_on(player.press("u"), square_at(2, 7), 1) == `\1/`
+}
+
+test "the master's turn has passed once a card is added, and the forecast always opens afresh" {
+  var player = Player.new(6)
+  answered = player.press("2ffff")
+  expect tide_on(answered) == "↑ ↑↑↑" and troubles(answered)[4] == "stranded 2"
+  screen = player.press("1")
+  expect troubles(screen)[4] == "stranded 1" and not screen.contains("stranded!")
+  expect not player.press("?").contains("Round 1 of")
+  expect player.press(each("\r", " ", "?", "\x1b")) == screen
+
+  _ = player.press("\x1b")
+  afresh = player.press("f")
+  expect tide_on(afresh) == "↑ →→→" and not afresh.contains("┃")
+}
+
+test "trying every pair of cards in every round shows true screens, and changes nothing" {
+  set_time_limit(120s)
+  seed = u64(each(0..3))
+  var curious = Player.new(seed), plain = Player.new(seed)
+  while not plain.app.game.is_over() {
+    plan = master.plan_turn(plain.app.game)
+    curious.follow(plan)
+    plain.follow(plan)
+    if plain.app.game.round() < 16 {
+      for _ in 0..4 {
+        for keys in ["f", "1\t", "2\ts", "3\t", "4\tl"] { curious.press_and_check(keys) }
+      }
+
+      expect curious.app.forecast is not none
+      _ = curious.press("\x1b")
+    }
+
+    expect curious.press("e\r") == plain.press("e\r") and curious.app == plain.app
+  }
+}
+
+test "two deals that differ only in their piles have the same forecasts" {
+  (seed, twin_seed) = each((1975, 61626), (48018, 93936))
+  var player = Player.new(u64(seed)), twin = Player.new(u64(twin_seed))
+  card = "{each(1..=4)}"
+  expect player.press(card) == twin.press(card)
+  for _ in 0..4 {
+    for keys in ["f", "1\t", "2\t", "3\t", "4\t"] { expect player.press(keys) == twin.press(keys) }
+  }
+
+  _ = player.press("\re\r")
+  _ = twin.press("\re\r")
+  expect Side.all.any(side => player.app.game.hand(side) != twin.app.game.hand(side))
+}
+
 test "Esc, Enter and Space close the forecast, and leave all as it was" {
   var player = Player.new(6)
 
   // The last of these leaves a refusal on show.
   screen = player.press(each("1", "1k\r", "3\r\r\r", "1e\r2\tl", "1j\r"))
   before = copy player.app
-  for keys in ["f", "f", "\t", "l", "k", shift_tab, "s"] { player.press_and_check(keys) }
+  for keys in ["f", "f", "4", "\t", "l", "k", shift_tab, "s", "1"] { player.press_and_check(keys) }
   expect player.press(each("\x1b", "\r", " ")) == screen and player.app == before
 }
 
@@ -338,7 +428,7 @@ test "no other key does anything in the forecast" {
   var player = Player.new(6)
   _ = player.press("1k\rff")
   before = copy player.app
-  listening = "fhjkls?\t\r\n \x1b"
+  listening = "1234fhjkls?\t\r\n \x1b"
   for key in keys_that_dont_quit().filter(key => key.size == 1 and not listening.contains(key)) {
     _ = player.press(key)
     expect (key, player.app == before) == (key, true)
