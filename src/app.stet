@@ -119,6 +119,23 @@ pub fn App.is_in_danger(self, id: BoatId) -> Bool {
   @warning(id, @game.boats[id].square) is not none
 }
 
+// Returns the card that could leave this boat stuck next turn, if it were to end this one on
+// `square`. There's none where there's a warning, or for a boat that's aground or stranded already.
+pub fn App.caution(self, id: BoatId, square: Square) -> Card? {
+  boat = @game.boats[id]
+  if boat.side is :master or not lookahead.is_possible(@game) or @forecast is not none {
+    return none
+  }
+
+  if boat.stranded_turns > 0 or not @game.is_afloat(id) { return none }
+  if @warning(id, square) is not none { return none }
+  lookahead.sticking_threat(@game, boat.kind.draft, square)
+}
+
+pub fn App.could_be_stuck(self, id: BoatId) -> Bool {
+  @caution(id, @game.boats[id].square) is not none
+}
+
 // Only the prover uses this. It ends the player's turn and lets the master answer with any card: a
 // boat that wasn't shown in danger is never stranded, and one that was is stranded by a card that
 // the master holds. That covers boats that haven't sailed, are aground or are stranded already.

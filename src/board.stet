@@ -88,8 +88,13 @@ fn ground_cell(app: App, game: Game, square: Square, palette: ColorSupport) -> C
   }
 }
 
-// A destination is marked ★ if it delivers the cargo, and ! if the master could strand the boat
-// there. The route to the cursor has larger dots.
+// Returns ! if the master could strand the boat on this square, and ? if it could be stuck there.
+fn danger_mark(app: App, id: BoatId, square: Square) -> Str? {
+  if app.warning(id, square) is not none { return "!" }
+  if app.caution(id, square) is none { none } else { "?" }
+}
+
+// A destination is marked ★ if it delivers the cargo. The route to the cursor has larger dots.
 fn highlighted(
   cell: Cell,
   app: App,
@@ -99,7 +104,7 @@ fn highlighted(
 ) -> Cell {
   boat = app.game.boats[app.boat]
   mark = if fleet.is_berth(square, boat.bound_for) { "★" } else if is_on_route { "●" } else { "·" }
-  warning = if app.warning(app.boat, square) is none { " " } else { "!" }
+  warning = danger_mark(app, app.boat, square) else " "
   style = highlight_style(palette, app.game.depth(square))
   Cell { ..cell, top: " {mark}{warning}", style }
 }
@@ -110,8 +115,8 @@ fn outlined(cell: Cell, boat: Boat, square: Square) -> Cell {
   Cell { ..cell, top: if fleet.is_berth(square, boat.bound_for) { " ☆ " } else { " ○ " } }
 }
 
-// A boat's hull has the depth that it needs, and its sail has the pier that it's bound for. A !
-// takes the place of the mast if the master could strand it there.
+// A boat's hull has the depth that it needs, and its sail has the pier that it's bound for. A ! or
+// a ? takes the place of the mast.
 fn boat_cell(app: App, game: Game, id: BoatId) -> Cell {
   boat = game.boats[id]
   (sail, mast) = if boat.stranded_turns > 0 {
@@ -125,7 +130,7 @@ fn boat_cell(app: App, game: Game, id: BoatId) -> Cell {
   is_selected = app.is_players_turn() and id == app.boat
   style = side_style(boat.side)
   Cell {
-    top: "{sail}{if app.is_in_danger(id) { "!" } else { mast }}{boat.bound_for.letter}",
+    top: "{sail}{danger_mark(app, id, boat.square) else mast}{boat.bound_for.letter}",
     bottom: hull(boat),
     style: if is_selected { Style { ..style, background: target_color } } else { style },
   }

@@ -1,6 +1,9 @@
 // What the cards that are face up could do by the player's next turn.
 import ./cards { Slot }
+import ./chart { Square }
 import ./game as rules { Game }
+import ./sailing { Draft }
+import ./wind { Card, Tide }
 
 // Returns true if the player has selected a card, and has another turn to come.
 pub fn is_possible(game: Game) -> Bool {
@@ -24,4 +27,18 @@ pub fn game_after(take game: Game, answer: Slot, next: Slot?) -> Game {
 fn begin_next_turn(edit game: Game, slot: Slot) {
   game.end_turn() catch _ { panic("a turn that has a card can end") }
   game.play(slot) catch _ { panic("there's another turn to come") }
+}
+
+// Returns the master's first card after which none of the cards that the player keeps would float a
+// boat of this draft on `square`.
+pub fn sticking_threat(game: Game, draft: Draft, square: Square) -> Card? {
+  game.hand(:master).first_where(answer => not can_float(game, answer, draft, square))
+}
+
+fn can_float(game: Game, answer: Card, draft: Draft, square: Square) -> Bool {
+  slots: [Slot; cards.hand_size] = [0, 1, 2, 3]
+  slots.any(slot => {
+    tide = Tide.after((copy game.played) + [answer, game.hand(:player)[slot]])
+    game.slot != slot and tide.depth(square) >= draft
+  })
 }

@@ -23,6 +23,7 @@ const plain = Style {}
 const muted = Style { dim: true }
 const heading = Style { bold: true }
 const alarm = Style { color: :red, bold: true }
+const caution = Style { color: :magenta, bold: true }
 const chosen = Style { color: :yellow, bold: true }
 
 // Returns the whole screen.
@@ -157,6 +158,7 @@ fn draw_side(edit frame: Frame, app: App, game: Game, side: Side, top: Int) {
     (state, style) = condition(game, id)
     frame.append(state, style)
     if app.is_in_danger(id) { frame.put(width - 1, top + 1 + at, "!", alarm) }
+    if app.could_be_stuck(id) { frame.put(width - 1, top + 1 + at, "?", caution) }
   }
 
   // A boat hides its square's number, and its own row has no room for it.
@@ -187,12 +189,22 @@ fn advice(app: App) -> Text {
     return "Your turn. Press 1 to 4 to try a wind card, and see what it does to the water."
   }
 
+  stuck_boat = stuck_boat_advice(app)
   if app.has_finished_sailing() {
+    if stuck_boat is some(line) { return "Press Enter to end your turn. {line}" }
     return "No boat is left to sail. Press Enter to end your turn, or try another card."
   }
 
-  refusal = app.game.refusal(app.boat, app.cursor)
-  "Depth {app.game.depth(app.cursor)}. {if refusal is some(reason) { reason.message } else { prospect(app) }}"
+  depth = "Depth {app.game.depth(app.cursor)}."
+  refusal = app.game.refusal(app.boat, app.cursor) else return "{depth} {prospect(app)}"
+  "{depth} {stuck_boat else refusal.message}"
+}
+
+// Explains the ? on the boat that's under the cursor, whether or not it's selected or has sailed.
+fn stuck_boat_advice(app: App) -> Text? {
+  id = try fleet.boats_of(:player).first_where(id => app.game.boats[id].square == app.cursor)
+  card = try app.caution(id, app.cursor)
+  "The master's {card.arrows()} could leave your {app.game.boats[id].kind.name} stuck."
 }
 
 fn forecast_advice(app: App, forecast: Forecast) -> Text {
@@ -231,6 +243,10 @@ fn prospect(app: App) -> Text {
     "Enter keeps the {boat.kind.name} here."
   } else {
     "Enter sails the {boat.kind.name} here."
+  }
+
+  if app.caution(app.boat, app.cursor) is some(card) {
+    return "{outcome} The master's {card.arrows()} could leave it stuck."
   }
 
   threat = app.warning(app.boat, app.cursor) else return outcome

@@ -1,6 +1,7 @@
 // Checks a screen against the game that it shows. Nothing here calls the code that draws.
 import extra/tui { Color, Frame }
 import ./app { App, Forecast }
+import ./cards { Slot }
 import ./chart { Pier, Square }
 import ./fleet { BoatId }
 import ./game { Game }
@@ -38,17 +39,20 @@ fn touches(square: Square, pier: Pier) -> Bool {
   (square % 11 - pier.square % 11).abs() <= 1 and (square / 11 - pier.square / 11).abs() <= 1
 }
 
+// Ends the turn, and plays one of the other side's cards.
+fn after_next_card(take game: Game, slot: Slot) -> Game {
+  game.end_turn() catch _ { panic("the turn has its card") }
+  game.play(slot) catch _ { panic("any card can begin a turn") }
+  game
+}
+
 // Returns the game that has to be on show. In a forecast, this plays its cards out.
 fn game_to_show(app: App) -> Game {
-  var game = copy app.game
-  forecast = app.forecast else return game
-  game.end_turn() catch _ { panic("a forecast needs a card") }
-  game.play(forecast.answer) catch _ { panic("the master may play any of its cards") }
-  next = forecast.next else return game
+  forecast = app.forecast else return app.game
+  answered = after_next_card(app.game, forecast.answer)
+  next = forecast.next else return answered
   expect next != app.game.slot
-  game.end_turn() catch _ { panic("the master has played its card") }
-  game.play(next) catch _ { panic("the player may play any of their cards") }
-  game
+  after_next_card(answered, next)
 }
 
 // A stranding is only worth a warning if the player has another turn to lose.
@@ -73,12 +77,35 @@ fn needs_warning(app: App, id: BoatId) -> Bool {
   false
 }
 
+// Returns the card behind the ? that a boat has to show on this square, if it has to show one. This
+// plays out each of the master's cards with each of the player's.
+fn caution_to_show(app: App, id: BoatId, square: Square) -> Card? {
+  game = app.game
+  if id >= 3 or not app.is_players_turn() or not has_turn_to_lose(game) { return none }
+  if app.forecast is not none or game.slot is none { return none }
+  if game.boats[id].stranded_turns > 0 or game.depth(game.boats[id].square) < id + 1 { return none }
+  if threat_to_show(game, id, square) is not none { return none }
+  for answer, card in game.hand(:master) {
+    answered = after_next_card(game, answer)
+    kept = [0, 1, 2, 3].filter(slot => game.slot != slot)
+    if kept.all(slot => after_next_card(answered, slot).depth(square) < id + 1) { return card }
+  }
+
+  none
+}
+
+fn needs_caution(app: App, id: BoatId) -> Bool {
+  caution_to_show(app, id, app.game.boats[id].square) is not none
+}
+
 // Returns the two lines of a boat.
 fn boat_lines(app: App, game: Game, id: BoatId) -> (Text, Text) {
   boat = game.boats[id]
   is_aground = game.depth(boat.square) < id % 3 + 1
   sail = if needs_warning(app, id) {
     if boat.stranded_turns > 0 { "×!" } else { "◢!" }
+  } else if needs_caution(app, id) {
+    "◢?"
   } else if boat.stranded_turns > 0 {
     "××"
   } else if is_aground {
@@ -107,6 +134,7 @@ fn ground_lines(app: App, game: Game, square: Square) -> (Text, Text) {
 fn destination_mark(app: App, square: Square, route: [Square]) -> Text {
   boat = app.game.boats[app.boat]
   mark = if touches(square, boat.bound_for) { "★" } else if route.has(square) { "●" } else { "·" }
+  if caution_to_show(app, app.boat, square) is not none { return " {mark}?" }
   if threat_to_show(app.game, app.boat, square) is none { " {mark} " } else { " {mark}!" }
 }
 
@@ -196,6 +224,7 @@ fn boat_line(app: App, game: Game, id: BoatId) -> Text {
   line = "{pointer}{name} to {letter(boat.bound_for)}{state}"
 
   // The warning has the last column, which is right behind the longest state.
+  if needs_caution(app, id) { return "{line} ?" }
   if not needs_warning(app, id) { return line }
   if boat.stranded_turns > 0 { "{line}!" } else { "{line} !" }
 }
@@ -247,8 +276,24 @@ fn advice_line(app: App) -> Text {
     "{if to == boat.square { "keeps" } else { "sails" }} the {name} here"
   }
 
+  if caution_to_show(app, app.boat, to) is some(card) {
+    return "{depth} Enter {outcome}. The master's {arrows(card)} could leave it stuck."
+  }
+
   threat = threat_to_show(game, app.boat, to) else return "{depth} Enter {outcome}."
   "{depth} Enter {outcome}. The master's {title(threat)} would strand it!"
+}
+
+// Returns the advice on a boat that shows ?, with the cursor on it, unless Enter would keep it
+// there.
+fn stuck_boat_line(app: App) -> Text? {
+  game = app.game
+  id = try game.boats.find_where(boat => boat.square == app.cursor)
+  card = try caution_to_show(app, id, app.cursor)
+  if id == app.boat and not game.boats[id].has_sailed { return none }
+  can_sail = [0, 1, 2].any(other => game.hindrance(other) is none)
+  start = if can_sail { "Depth {game.depth(app.cursor)}." } else { "Press Enter to end your turn." }
+  "{start} The master's {arrows(card)} could leave your {["skiff", "cutter", "barge"][id]} stuck."
 }
 
 fn forecast_advice_line(app: App, forecast: Forecast) -> Text {
@@ -295,6 +340,8 @@ fn expect_true_panels(screen: Screen, app: App) {
     expect advice.contains(if app.is_players_turn() { "Press 1 to 4" } else { "studies the sky" })
   } else if app.is_masters_turn() and game.played.get(game.turn) is some(card) {
     expect advice == "The harbor master plays {title(card)}"
+  } else if stuck_boat_line(app) is some(line) {
+    expect advice == line
   } else if game.hindrance(app.boat) is none {
     expect advice == advice_line(app)
   } else {

@@ -1,7 +1,7 @@
 // A Session runs the view with no terminal.
 import extra/tui { Color, Frame }
 import ./chart { Square, square_at }
-import ./fleet { Side }
+import ./fleet { BoatId, Side }
 import ./game { Game }
 import ./master
 import ./screen_checks
@@ -239,8 +239,9 @@ test "there's no warning of a gale that would only leave the boat aground" {
   expect gales.map(card => card.arrows()) == ["←←←"]
 
   screen = player.press("{shift_tab}j")
-  expect drawn_on(screen, square, 0) == " ● " and not screen.contains("would strand it")
-  expect drawn_on(player.press("\r"), square, 0).starts_with("◢▌")
+  expect drawn_on(screen, square, 0) == " ●?" and not screen.contains("would strand it")
+  expect drawn_on(player.press("\r"), square, 0).starts_with("◢?")
+  expect [0, 1, 2, 3].any(answer => not can_sail_after(player.app, 2, answer))
   _ = player.press("e")
   player.blow("←←←")
   screen_after = player.press("")
@@ -451,6 +452,70 @@ test "round 15 has a forecast, which waits behind a small terminal and q, and ro
   expect last.contains("You have no next turn.") and not last.contains("Forecast")
   expect last.contains("Round 16 of") and marked(last, "?").is_empty()
   for row in 5..8 { expect not sidebar(last, row).contains("?") }
+}
+
+test "? marks where a boat could be stuck next turn, and the advice names the card" {
+  var player = Player.new(21)
+  (cutter, barge) = (square_at(2, 1), square_at(1, 4))
+  screen = player.press("1")
+  expect sidebar(screen, 14) == "Holds ↓↓ ↓ →→ ←←←"
+  expect [5, 6, 7].map(row => sidebar(screen, row).ends_with("?")) == [false, true, true]
+  expect [square_at(2, 7), cutter, barge].map(square => drawn_on(screen, square, 0).char_list()[1])
+    == ['▌', '?', '?']
+  expect player.press(shift_tab).contains("The master's →→ could leave it stuck.")
+
+  selected = player.press(shift_tab)
+  expect selected.contains("Enter keeps the cutter here. The master's ↓↓ could leave it stuck.")
+  others = marked(selected, "·") + marked(selected, "★")
+  expect others.size == 9 and others.count(square => marked(selected, "?").has(square)) == 7
+  for square in [square_at(5, 2), square_at(6, 2)] { expect drawn_on(selected, square, 0) == " · " }
+
+  sailed = player.press(steering(cutter, square_at(5, 2)) + "\r")
+  expect drawn_on(sailed, square_at(5, 2), 0).starts_with("◢▌")
+    and not sidebar(sailed, 6).contains("?")
+  forecast = player.press("f4")
+  expect tide_on(forecast) == "→→ ↓↓ →→→" and troubles(forecast)[2] == "stranded 2"
+}
+
+test "the advice names the card for a boat that isn't selected, or has sailed" {
+  var player = Player.new(21)
+  line = "The master's →→ could leave your barge stuck."
+  expect player.press("1" + steering(square_at(2, 7), square_at(1, 4))).contains("Depth 3. {line}")
+  expect player.press("\r").contains("Another boat is there.")
+  expect player.press("\t\r\t\r\r").contains("Press Enter to end your turn. {line}")
+}
+
+// Returns true if, once the master has played this card, one that the player kept frees the boat.
+fn can_sail_after(take app: App, id: BoatId, answer: Slot) -> Bool {
+  kept = [0, 1, 2, 3].filter(slot => app.game.slot != slot)
+  app.end_turn()
+  app.select_card(answer)
+  app.end_turn()
+  for slot in kept {
+    app.select_card(slot)
+    if app.game.hindrance(id) is none { return true }
+  }
+
+  false
+}
+
+// The boats stay put here, so they're often aground or stranded.
+test "a boat that's afloat and unmarked can sail next turn, whatever the master plays" {
+  var player = Player.new(u64(each(0, 1, 2, 13, 21, 22))), checked = 0
+  while player.app.game.round() < 16 {
+    for slot in [3, 2, 1, 0] {
+      screen = player.press("{slot + 1}")
+      for id in 0..3 {
+        if not drawn_on(screen, player.app.game.boats[id].square, 0).starts_with("◢▌") { continue }
+        for answer in 0..4 { expect can_sail_after(player.app, id, answer) }
+        checked += 1
+      }
+    }
+
+    _ = player.press("e\r")
+  }
+
+  expect checked > 0
 }
 
 test "f does nothing once the game is over" {
