@@ -14,10 +14,14 @@ also pushes the water out from under someone else.
 | Tab, Shift-Tab | Select a boat. |
 | Arrows or h j k l | Move the cursor. |
 | Enter or Space | Sail to the cursor. After the last boat, end the turn. In the master's turn, hurry it. |
+| s | Move the cursor to the selected boat's next ★. |
+| f | Show the forecast, or try the master's next card in it. |
 | u or Backspace | Take back a move, or the card. |
 | e | End the turn, and leave the other boats where they are. |
-| ?, q | Show the rules, or quit. |
+| ?, q | Show the rules, or quit. Tab turns the page of rules. |
 | n | Once the game is over, deal the next seed. |
+
+A boat hides the depth under it, so the sidebar gives those for each side's skiff, cutter and barge.
 
 While the terminal is too small the game pauses, and only quitting works.
 
@@ -47,6 +51,29 @@ hands are face up. The higher score wins.
   would strand the boat. It also marks each of your boats that one would strand where it stands, on
   the chart and in the sidebar. Round 16 has no warnings, since you have no turn left to lose.
 - **Cargo.** A boat that stops on a square touching its pier delivers, and loads the cargo there.
+
+## Looking ahead
+Once you've selected a card, in any round but the last, **f** shows a forecast: the lagoon as it would
+be if you ended your turn now and the master played its first card. The chart, the tide and all six
+boats' rows follow the usual rules. The card that's being tried is in brackets in the master's hand.
+
+| Key in the forecast | What it does |
+|-|-|
+| f | Try the master's next card. Yours stays, if you've added one. |
+| 1 to 4 | Add your next card, to see your next turn just after it's played, or remove it again. The card that you're playing now will have been replaced, so its place is face down. |
+| Tab, Shift-Tab, arrows, h j k l | Select a boat, and move the cursor. |
+| s | Move the cursor to the selected boat's next ☆. |
+| Esc, Enter or Space | Close it. Your card, moves, undo, boat and cursor are as you left them. |
+| ?, q | Show the rules, or quit. |
+
+With your next card added, ○ marks where the selected boat could sail, and ☆ where it would deliver.
+Every boat stays where it is in a forecast. The master's boats will really move, and so may block a ○
+or clear the way.
+
+**The ? mark** saves trying every pair. On the ordinary chart it shows where a boat could be stuck next
+turn: the master holds a card after which none of the three cards that you keep would leave it afloat
+there. It goes wherever ! can, but ! comes first, and a boat that's aground or stranded now shows no ?.
+With the cursor on a ?, the advice names the first such card in the master's hand.
 
 ## What's proved
 These hold for both sides alike.

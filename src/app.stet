@@ -25,7 +25,7 @@ pub type Forecast {
   left_off: (BoatId, Square, Text),
 }
 
-pub type Page = lagoon | rules
+pub type Page = lagoon | rules | more_rules
 
 pub type App {
   pub page: Page = :lagoon,

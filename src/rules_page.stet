@@ -1,4 +1,4 @@
-// The page of rules that opens the program, and that ? brings back.
+// The two pages of rules. The first opens the program, and ? brings it back.
 import extra/tui { Frame, Style }
 import ./fleet { Kind }
 import ./game
@@ -6,7 +6,7 @@ import ./panels
 
 const margin = 10
 
-pub fn draw() -> Frame {
+pub fn draw_first() -> Frame {
   boats = Kind.all.map(kind => {
     "\\{kind.draft}/ {kind.title.pad_end(6)}  needs depth {kind.draft}, has speed {kind.speed}, earns {kind.points} points a delivery"
   })
@@ -47,6 +47,45 @@ pub fn draw() -> Frame {
     ),
   ]
 
+  draw(sections, "Tab turns to page 2: looking ahead.")
+}
+
+pub fn draw_second() -> Frame {
+  sections: List<(Text, List<Text>)> = [
+    (
+      "f",
+      [
+        "Once you've selected a card, f shows a forecast: the lagoon if you",
+        "ended your turn now and the master played its first card. Each",
+        "further f tries its next card, which is shown in [ ].",
+      ],
+    ),
+    (
+      "1-4",
+      [
+        "In the forecast, add your next card, or remove it again. The card",
+        "that you're playing now will have been replaced, so it's face down.",
+        "The selected boat could then sail to ○, and deliver at ☆. But the",
+        "master's boats will really move, and may block a ○ or clear the way.",
+      ],
+    ),
+    ("Esc", ["Esc, Enter or Space closes the forecast, and all is as you left it."]),
+    (
+      "Mark ?",
+      [
+        "A boat could be stuck next turn where it or its square shows ?: the",
+        "master holds a card after which none of the three that you keep",
+        "would float it there. Put the cursor on the ? to see which card.",
+      ],
+    ),
+    ("s", ["Move the cursor to the selected boat's next ★, or ☆ in the forecast."]),
+    ("Depths", ["The sidebar gives the depths under each side's three boats, in order."]),
+  ]
+
+  draw(sections, "Tab turns back to page 1.")
+}
+
+fn draw(sections: [(Text, List<Text>)], turning: Str) -> Frame {
   var frame = Frame.new((panels.width, panels.height)), row = 2
   frame.put(margin, 0, "~ ~ ~  Harbor of Wind Tides  ~ ~ ~", Style { color: :cyan, bold: true })
   for (title, lines) in sections {
@@ -56,5 +95,6 @@ pub fn draw() -> Frame {
   }
 
   frame.put(margin, panels.height - 1, "Press Enter to set sail.", Style { bold: true })
+  frame.append("  {turning}", Style {})
   frame
 }

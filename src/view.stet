@@ -2,7 +2,7 @@
 import colors { ColorSupport }
 import extra/term_ui as ui
 import extra/tui { Frame, Key, Style }
-import ./app { App }
+import ./app { App, Page }
 import ./cards { Slot }
 import ./panels
 import ./rules_page
@@ -23,26 +23,33 @@ table Arrow | key: Key | letter: Char | dx: Int | dy: Int {
 // `size` is the terminal's columns and rows just now. `ui.with_size` wouldn't do, since a timer
 // that falls due along with a resize still sees the old size there.
 pub fn show(edit app: App, size: (Int, Int), palette: ColorSupport) {
-  ui.canvas(
-    (edit frame) => put_centered(
-      edit frame,
-      if app.page is :rules { rules_page.draw() } else { panels.draw(app, palette) },
-    )
-  )
+  ui.canvas((edit frame) => put_centered(edit frame, draw_page(app, palette)))
   match app.page {
     _ if app.is_asking_to_quit => quit_dialog(edit app)
     // With no room to show the game, it has no keys and no timers.
     _ if not has_room(size) => {}
     :lagoon => lagoon(edit app)
-    :rules => if is_confirmed() or ui.is_pressed(:escape) or ui.is_pressed(:char('?')) {
-      app.page = :lagoon
-    }
+    :rules => rules_keys(edit app, other_page: :more_rules)
+    :more_rules => rules_keys(edit app, other_page: :rules)
   }
 
   if ui.is_pressed(:char('q')) {
     has_game_to_lose = app.game.turn > 0 and not app.game.is_over()
     if has_game_to_lose { app.is_asking_to_quit = true } else { ui.quit() }
   }
+}
+
+fn draw_page(app: App, palette: ColorSupport) -> Frame {
+  match app.page {
+    :lagoon => panels.draw(app, palette)
+    :rules => rules_page.draw_first()
+    :more_rules => rules_page.draw_second()
+  }
+}
+
+fn rules_keys(edit app: App, other_page: Page) {
+  if ui.is_pressed(:tab) or ui.is_pressed(:tab, mods: :shift) { app.page = other_page }
+  if is_confirmed() or ui.is_pressed(:escape) or ui.is_pressed(:char('?')) { app.page = :lagoon }
 }
 
 fn lagoon(edit app: App) {

@@ -681,7 +681,9 @@ fn keys_that_dont_quit() -> List<Text> {
 
 test "on any page and at any stage, nothing changes while the terminal is too small" {
   var player = Player.new()
-  _ = player.press(each("", "1", "1k\r", "1f", "3\r\r\r", "1e", "?", "1e?", "1e\r".repeat(16)))
+  _ = player.press(
+    each("", "1", "1k\r", "1f", "3\r\r\r", "1e", "?", "?\t", "1e?", "1e\r".repeat(16))
+  )
   for _ in 0..each(0, 1, 3) { player.wait(card_pause) }
   (app, screen) = (copy player.app, player.look().text())
 
@@ -730,6 +732,33 @@ test "the page of rules has README.md's numbers" {
   expect page.contains("in the half that the gale blows away from")
 }
 
+test "Tab turns to the page about looking ahead, and the rules always open on the first" {
+  var player = Player.new()
+  screen = player.press(each("1", "1ff4"))
+  first = player.press("?")
+  second = player.press(each("\t", shift_tab))
+  for words in [
+    "f shows a forecast",
+    "sail to ○, and deliver at ☆",
+    "shows ?",
+    "next ★",
+    "in order.",
+  ] {
+    expect second.contains(words)
+  }
+
+  expect player.press("\t") == first and player.press("\t") == second
+  expect player.press(each("\r", " ", "?", "\x1b")) == screen and player.press("?") == first
+}
+
+test "the line of keys is whole, in the forecast and out of it" {
+  var player = Player.new()
+  expect player.press("1").lines()[23]
+    == "1-4 card  Tab boat  arrows aim  s ★  f forecast  u undo  e end  ? rules  q quit"
+  expect player.press("f").lines()[23]
+    == "f master's card  1-4 yours  Tab boat  arrows aim  s ☆  Esc back  ? rules  q quit"
+}
+
 test "before a card is played, the one that it will push out of the tide is dim" {
   var player = Player.new()
   _ = player.press("1e\r".repeat(2))
@@ -751,7 +780,7 @@ test "q asks first if there's a game to lose" {
 
 test "backing out of quitting returns to the page that it was asked on" {
   var player = Player.new()
-  screen = player.press("1e\r" + each("", "1", "1e", "1ff", "?", "1e?", "1ff?"))
+  screen = player.press("1e\r" + each("", "1", "1e", "1ff", "?", "1e?", "1ff?", "1ff4?\t"))
   before = copy player.app
   expect player.press("q").contains("Abandon")
   expect player.press(each("n", "\x1b")) == screen and player.app == before
