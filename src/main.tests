@@ -61,12 +61,12 @@ test "a seed that isn't a whole number from 0 up is refused" {
   expect main() == 2 and Log.lines.any(line => line.contains("--seed"))
 }
 
-// Returns what the terminal shows with --seed 6, once card 1 is selected.
-fn first_card_on(term: Str) -> Frame {
+// Returns what the terminal shows with --seed 6, once card 1 is selected and any more keys pressed.
+fn first_card_on(term: Str, more_keys: Str = "") -> Frame {
   run_as_written()
   Env.arguments = ["--seed", "6"]
   Env.vars["TERM"] = term
-  Stdin.after(1s, "\r1")
+  Stdin.after(1s, "\r1{more_keys}")
   Stdin.after(2s, "q")
   expect main() == 0
 
@@ -103,5 +103,13 @@ test "with 256 colors the chart has its shades, and under NO_COLOR it has no col
     for shade in [22, 67, 31, 25, 194, 79] { expect backgrounds.has(:numbered(u8(shade))) }
   } else {
     expect backgrounds.keys() == [:usual]
+  }
+}
+
+test "a forecast names itself and marks its cards, even under NO_COLOR" {
+  if each(true, false) { Env.vars["NO_COLOR"] = "1" }
+  screen = first_card_on("xterm", more_keys: "ff4\t").text()
+  for mark in ["Forecast", "Holds →→→ [↓↓]", "┃ Wind ←←   ┃", "│ ▒▒▒▒▒▒▒▒▒ │", "○"] {
+    expect screen.contains(mark)
   }
 }

@@ -1,5 +1,5 @@
 // Checks a screen against the game that it shows. Nothing here calls the code that draws.
-import extra/tui { Color, Frame }
+import extra/tui { Color, Frame, Style }
 import ./app { App, Forecast }
 import ./cards { Slot }
 import ./chart { Pier, Square }
@@ -368,14 +368,16 @@ fn hue(color: Color) -> Color {
   color
 }
 
-// Returns the hue of each square's depth and of its background, on a terminal with 16 colors.
-pub fn hues_of_squares(frame: Frame) -> List<(Color, Color)> {
+// Returns the style of each square's depth.
+pub fn styles_of_squares(frame: Frame) -> List<Style> {
   styles = frame.runs().map(runs => {
     runs.flat_map(run => List.filled(run.text.char_count(), run.style))
   })
 
-  List.filled_by(99, square => {
-    style = styles[2 + square / 11 * 2][square % 11 * 5 + 2]
-    (hue(style.color), hue(style.background))
-  })
+  List.filled_by(99, square => styles[2 + square / 11 * 2][square % 11 * 5 + 2])
+}
+
+// Returns the hue of each square's depth and of its background, on a terminal with 16 colors.
+pub fn hues_of_squares(frame: Frame) -> List<(Color, Color)> {
+  styles_of_squares(frame).map(style => (hue(style.color), hue(style.background)))
 }

@@ -137,9 +137,10 @@ test "with 16 colors every depth is legible, and no two kinds of square share a 
   var kinds = Map<Color, Text>(), depths = Set<(Text, Int)>()
   var player = Player { ..Player.new(u64(each(0..3))), palette: :ansi16 }
   while not player.app.game.is_over() {
-    for keys in ["", "1", "2\t", "3\t", "4\t"] {
+    // A forecast's ○ and ☆ count as water.
+    for keys in ["", "1", "2\t", "3\t", "4\t", "f", "1", "f\t"] {
       _ = player.press(keys)
-      (game, destinations) = (player.app.game, player.app.highlights())
+      (game, destinations) = (player.app.shown_game(), player.app.highlights())
       for square, (ink, background) in screen_checks.hues_of_squares(in_16_colors(player.look())) {
         if game.boats.any(boat => boat.square == square) { continue }
         depth = game.depth(square)
@@ -163,6 +164,7 @@ test "with 16 colors every depth is legible, and no two kinds of square share a 
       }
     }
 
+    _ = player.press("\x1b")
     _ = player.press("u")
     player.play_round_well()
   }
@@ -347,6 +349,19 @@ test "1 to 4 add the player's next card to the forecast, and ○ shows where a b
   expect tide_on(kept) == "→→ ↑↑ →→" and troubles(kept)[..3] == ["aground", "", "aground"]
   expect sidebar(kept, 8).contains(", 3 and")
   expect tide_on(player.press("3")) == "→→ ↑↑"
+}
+
+test "○ and ☆ keep the water's color" {
+  var player = Player { ..Player.new(6), palette: each(ColorSupport.ansi16, ColorSupport.ansi256) }
+  _ = player.press("1" + steering(square_at(2, 7), square_at(7, 2)) + "\rff2")
+  of_cutter = player.look()
+  _ = player.press(shift_tab)
+  of_skiff = player.look()
+  outlined = marked(of_skiff.text(), "○") + marked(of_skiff.text(), "☆")
+  expect outlined.any(square => drawn_on(of_cutter.text(), square, 0) == "   ")
+  (with_marks, without) =
+    (screen_checks.styles_of_squares(of_skiff), screen_checks.styles_of_squares(of_cutter))
+  for square in outlined { expect with_marks[square] == without[square] }
 }
 
 test "☆ shows where a boat could deliver next turn, and s goes there" {

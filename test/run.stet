@@ -1,7 +1,7 @@
 // Types into the built program, PROGRAM, on a terminal of its own, and checks what it draws.
 //
-// It plays a whole game, in which the player leaves the boats where they are, and once types while
-// the terminal is too small.
+// It plays a whole game, in which the player leaves the boats where they are and tries every pair
+// of cards in the forecast, and once types while the terminal is too small.
 import exec
 import net
 import settings
@@ -50,7 +50,16 @@ fn main() {
   terminal.add("e".bytes)
   for round in 2..=16 {
     wait_for(terminal, edit screen, "Round {round} of 16")
-    terminal.add("1e\r".bytes)
+    terminal.add("1".bytes)
+    if round < 16 {
+      terminal.add("f234".repeat(4).bytes)
+      wait_for(terminal, edit screen, "Forecast")
+      wait_for(terminal, edit screen, "Esc back  ? rules  q quit")
+      terminal.add("\x1b".bytes)
+      wait_for(terminal, edit screen, "f forecast")
+    }
+
+    terminal.add("e\r".bytes)
   }
 
   wait_for(terminal, edit screen, "The harbor master wins")
