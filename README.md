@@ -107,18 +107,30 @@ These are about one side.
   and each delivers if it can reach its pier. No other card would earn it more that way, and nor would
   any single move. It can still miss a delivery when its own boats are in each other's way.
 - **Highlights.** Selecting a card makes it the latest card, and the list of squares to highlight is
-  exactly where the selected boat, which is always one of yours, may then sail.
+  exactly where the selected boat, which is always one of yours, may then sail. In a forecast the list
+  is empty.
 - **Warnings.** Before round 16, once you've selected a card, the check behind ! names a gale in the
   master's hand that would strand your boat, on a destination or where it stands. If it names none, no
   card that the master plays next will strand the boat there, though it may still run aground. In
-  round 16 it names none. Drawing the ! is only tested.
+  round 16, or in a forecast, it names none. Drawing the ! is only tested.
+- **The ? mark.** The check behind it names the master's first card after which none of the cards that
+  you keep would float the boat there, at just the times that "Looking ahead" gives. If you end your
+  turn before round 16 with a boat afloat and unstranded, and neither check names a card for it, then
+  whatever the master plays and wherever it sails, a card that you kept leaves that boat free to sail.
+  Drawing the ? is only tested.
+- **The forecast** opens just when you've selected a card before round 16, on the master's first card
+  and with none of yours. If you end your turn and the cards are played as forecast, the tide and your
+  boats are as it worked them out, wherever the master sails. It moves no boat, never tries a card that
+  isn't drawn yet, and has the same tide and boats whatever order the piles are in. Nothing that's done
+  in it changes the game, your undo or the log, and closing it brings back your boat and cursor.
+  Drawing it, with its ○ and ☆ and with no undrawn card, is only tested, and so is choosing its cards.
 - **Undo** goes back to the game as it was before the last move, or before the card, and never to an
   earlier turn. Selecting a card takes back the turn's moves, points and cargo.
 
 ## What's only tested
 No proof reaches the screen or the keys. Tests compare each square, the sidebar, the hand and the
-advice with the game, at every step of whole games and after random keys. Others cover each key, that
-none of them acts for the master or while the terminal is too small, that a stranding goes when its
-card is taken back, the log, the verdict and its box, the page of rules, the chart in 16 colors, and
-that the master beats a careless player. Nothing is proved about how well it plays before its last
-turn. A script plays a whole game through the built program.
+advice with the game, at every step of whole games, for every pair of cards in their forecasts, and
+after random keys. Others cover each key, that none of them acts for the master or while the terminal
+is too small, that a stranding goes when its card is taken back, the log, the verdict and its box, the
+pages of rules, the chart in 16 colors, and that the master beats a careless player. Nothing is proved
+about how well it plays before its last turn. A script plays a whole game through the built program.

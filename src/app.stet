@@ -62,6 +62,19 @@ pub type App {
   // The player can only select their own boats.
   claim @game.boats[@boat].side is :player
   claim every entry in @before_moves { @game.boats[entry.1].side is :player }
+  claim if @forecast is some(forecast) { @game.boats[forecast.left_off.0].side is :player }
+  // A forecast is of a turn that's still to come, and never tries a card that isn't drawn yet.
+  claim if @forecast is some(forecast) {
+    lookahead.is_possible(@game) and forecast.next != @game.slot
+  }
+  // Nothing that's done in a forecast changes the game, or what closing the forecast brings back.
+  claim every method {
+    if old @forecast is some(before) {
+      (@game, @turn_start, @before_moves) == (old @game, old @turn_start, old @before_moves)
+        and (@old_news, @wake, @planned) == (old @old_news, old @wake, old @planned)
+        and before.left_off == (@forecast?.left_off else (@boat, @cursor, @notice))
+    }
+  }
 
 const own_boats = fleet.boats_of(:player)
 
@@ -122,6 +135,19 @@ pub fn App.is_in_danger(self, id: BoatId) -> Bool {
 // Returns the card that could leave this boat stuck next turn, if it were to end this one on
 // `square`. There's none where there's a warning, or for a boat that's aground or stranded already.
 pub fn App.caution(self, id: BoatId, square: Square) -> Card? {
+  spec has_next_turn = @game.turn % 2 == 0 and @game.slot is not none and @game.turn + 2 < 32
+  spec is_free = @game.boats[id].stranded_turns == 0 and @game.is_afloat(id)
+  claim result
+    == if id < 3
+        and @forecast is none
+        and has_next_turn
+        and is_free
+        and @warning(id, square) is none {
+          lookahead.sticking_threat(@game, id + 1, square)
+        } else {
+          none
+        }
+
   boat = @game.boats[id]
   if boat.side is :master or not lookahead.is_possible(@game) or @forecast is not none {
     return none
@@ -152,6 +178,22 @@ pub fn danger_comes_true(app: App, id: BoatId, answer: Slot) -> Bool {
   if not was_shown { return not is_stranded }
   gale = warning else return false
   hand.has(gale) and (is_stranded or hand[answer] != gale)
+}
+
+// If the turn ends with a boat afloat, unstranded and unmarked, then whatever card the master plays
+// and wherever it sails, a card that the player kept leaves that boat free to sail.
+pub proof fn unmarked_boat_can_sail(app: App, id: BoatId, answer: Slot, moves: [Move]) {
+  require app.is_players_turn() and app.game.slot is not none and id < 3
+  require app.game.round() < 16 and app.forecast is none
+  require app.game.is_afloat(id) and app.game.boats[id].stranded_turns == 0
+  require not app.is_in_danger(id) and not app.could_be_stuck(id)
+  claim any next: Slot {
+    app.game.slot != next
+      and lookahead.played_on(app.game, answer, moves, next) is some(later)
+      and later.hindrance(id) is none
+  }
+
+  lookahead.unthreatened_boat_can_sail(app.game, id, answer, moves)
 }
 
 // Returns true if a card is selected and no boat is left to sail.
@@ -305,6 +347,8 @@ fn after_turn(take game: Game) -> Game? {
 }
 
 fn App.pass_the_turn(edit self) {
+  proved require @forecast is none
+
   lines = news.since(@turn_start, @game)
   @game.end_turn()
   @old_news.append(lines)
@@ -316,6 +360,12 @@ fn App.pass_the_turn(edit self) {
 // Opens the forecast on the master's first card, or says why it can't.
 pub fn App.open_forecast(edit self) {
   require @is_players_turn() and @forecast is none
+  claim (@forecast is not none) == (@game.slot is not none and @game.turn + 2 < 32)
+  claim if @forecast is some(forecast) {
+    forecast == Forecast { answer: 0, next: none, left_off: (old @boat, old @cursor, old @notice) }
+  }
+
+  claim self == App { ..old self, forecast: @forecast, notice: @notice }
 
   if lookahead.is_possible(@game) {
     @forecast = Forecast { left_off: (@boat, @cursor, replace(edit @notice, "")) }
@@ -344,6 +394,8 @@ pub fn App.toggle_next_card(edit self, slot: Slot) {
 }
 
 pub fn App.close_forecast(edit self) {
+  claim @forecast is none
+
   forecast = @forecast.take() else panic("the forecast is open")
   (@boat, @cursor, @notice) = forecast.left_off
 }
@@ -358,6 +410,8 @@ pub fn App.advance_master(edit self) {
 }
 
 fn App.take_masters_step(edit self) {
+  proved require @forecast is none
+
   if @game.slot is none {
     plan = master.plan_turn(@game)
     @game.play(plan.slot)
