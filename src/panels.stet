@@ -1,5 +1,4 @@
 // The text around the board: the header, the hand, the sidebar and the advice.
-import arrays
 import colors { ColorSupport }
 import extra/tui { Frame, Style }
 import ./app { App, Forecast }
@@ -162,9 +161,9 @@ fn draw_side(edit frame: Frame, app: App, game: Game, side: Side, top: Int) {
   }
 
   // A boat hides its square's number, and its own row has no room for it.
-  [skiff, cutter, barge] = arrays.map(fleet.boats_of(side), id => game.depth(app.position(id)))
+  depths = fleet.boats_of(side).map(id => game.depth(app.position(id)))
   frame.put(sidebar_column + 1, top + 4, "In depths ", muted)
-  frame.append("{skiff}, {cutter} and {barge}", plain)
+  frame.append("{depths[0]}, {depths[1]} and {depths[2]}", plain)
 }
 
 fn condition(game: Game, id: BoatId) -> (Text, Style) {
