@@ -201,7 +201,14 @@ pub fn App.has_finished_sailing(self) -> Bool {
   @game.slot is not none and own_boats.all(id => @game.hindrance(id) is not none)
 }
 
-// Starts the turn again with this card, which takes back any moves.
+// Returns the player's moves in this turn, in order. A boat sails only once, so it's still where
+// its move ended.
+fn App.moves(self) -> List<Move> {
+  @before_moves.map(((_, boat)) => Move { boat, to: @game.boats[boat].square })
+}
+
+// Starts the turn again with this card, and carries over the moves that the rules allow with it.
+// The card that's selected already takes them all back.
 pub fn App.select_card(edit self, slot: Slot) {
   require @forecast is none
   claim succeeds == not @game.is_over()
@@ -210,17 +217,33 @@ pub fn App.select_card(edit self, slot: Slot) {
       and @game.played == @turn_start.played + [@turn_start.hand(@turn_start.mover())[slot]]
   }
 
-  // Every move is taken back, with its points and its cargo.
   claim @turn_start == old @turn_start
-  claim if succeeds { @before_moves.is_empty() and is_unmoved(@game, @turn_start) }
 
+  // With the same card, every move is taken back, with its points and its cargo.
+  claim if succeeds and (old @game.slot == slot or (old @before_moves).is_empty()) {
+    @before_moves.is_empty() and is_unmoved(@game, @turn_start)
+  }
+
+  moves = if @game.slot == slot { [] } else { @moves() }
   var game = copy @turn_start
   game.play(slot)
+  @before_moves = carry_over(edit game, moves)
   @game = game
-  @before_moves.clear()
   @wake.clear()
   @notice.clear()
   @skip_hindered_boat()
+}
+
+// Makes each move in turn, unless the rules refuse it. Returns the game before each that was made.
+fn carry_over(edit game: Game, moves: [Move]) -> List<(Game, BoatId)> {
+  var before_moves = List<(Game, BoatId)>()
+  for move in moves {
+    before = copy game
+    game.sail(move.boat, move.to) catch _ { continue }
+    before_moves.push((before, move.boat))
+  }
+
+  before_moves
 }
 
 spec fn is_unmoved(game: Game, start: Game) -> Bool {

@@ -18,6 +18,7 @@ test "the highlights follow the card, whatever was selected before" (first: Slot
   app.move_cursor(0, -1)
   app.sail()
   app.select_card(second)
+  if first != second and app.game.boats[0].has_sailed { app.undo() }
   app.cycle_boat(-app.boat)
   expect app.game == with_card(second).game and app.highlights() == with_card(second).highlights()
 }
@@ -138,12 +139,13 @@ test "the master's turn is shown as it was planned, and each step keeps the sail
   }
 }
 
-test "selecting a card takes back a whole turn, with its deliveries and strandings" {
+test "selecting a card twice takes back a whole turn, with its deliveries and strandings" {
   var app = App.new(u64(each(0..6)))
   while not app.game.is_over() {
     start = copy app.game
     for slot in 0..4 {
       app.play_well()
+      if app.game.slot != slot { app.select_card(slot) }
       app.select_card(slot)
       var expected = copy start
       expected.play(slot)
@@ -156,6 +158,54 @@ test "selecting a card takes back a whole turn, with its deliveries and strandin
     app.end_turn()
     app.finish_masters_turn()
   }
+}
+
+// Tries each move as the player would, and returns those that were made.
+fn App.sail_by_hand(edit self, moves: [Move]) -> List<Move> {
+  for move in moves {
+    @select_boat(move.boat)
+    @cursor = move.to
+    @sail()
+  }
+
+  moves.filter(move => @game.boats[move.boat].has_sailed)
+}
+
+test "changing the card is like selecting it first and trying the same moves by hand" {
+  var app = App.new(u64(each(0..6))), kept = 0, dropped = 0
+  while not app.game.is_over() {
+    (start, plan) = (copy app, master.plan_turn(app.game))
+    for step in [1, 3] {
+      var changed = copy start, moves = copy plan.moves
+      changed.play_well()
+      for change in 1..=4 {
+        slot = (plan.slot + step * change) % 4
+        changed.select_card(slot)
+
+        var by_hand = copy start
+        by_hand.select_card(slot)
+        made = by_hand.sail_by_hand(moves)
+        kept += made.size
+        dropped += moves.size - made.size
+        moves = made
+
+        var undone = copy changed
+        for _ in 0..=moves.size {
+          expect undone.game == by_hand.game and undone.log() == by_hand.log()
+          undone.undo()
+          by_hand.undo()
+        }
+
+        expect undone.game == start.game and undone.log() == start.log()
+      }
+    }
+
+    app.play_well()
+    app.end_turn()
+    app.finish_masters_turn()
+  }
+
+  expect kept > 0 and dropped > 0
 }
 
 test "undo doesn't reach back into a turn that's over" {

@@ -533,6 +533,169 @@ test "a boat that's afloat and unmarked can sail next turn, whatever the master 
   expect checked > 0
 }
 
+// Returns a square by its column and row, counting from 1 as the player does.
+fn place(column: Int, row: Int) -> Square { square_at(column - 1, row - 1) }
+
+fn Player.sail_to(edit self, square: Square) {
+  @press_and_check(steering(@app.cursor, square) + "\r")
+}
+
+// Presses keys, and returns the screen once it's been checked.
+fn Player.checked(edit self, keys: Str) -> Text {
+  @press_and_check(keys)
+  @press("")
+}
+
+fn Player.squares(self) -> List<Square> { @app.game.boats[..3].map(boat => boat.square) }
+
+fn sailed(screen: Str) -> List<Bool> {
+  [5, 6, 7].map(row => sidebar(screen, row).contains("sailed"))
+}
+
+// With seed 6 the player holds →→, ↑, →→ and ←←. This sails the skiff and the cutter with the
+// first.
+fn with_two_moves() -> Player {
+  var player = Player.new(6)
+  _ = player.press("1")
+  player.sail_to(place(4, 7))
+  player.sail_to(place(4, 3))
+  player
+}
+
+test "another card keeps the moves, with its own depths, marks and log" {
+  var player = with_two_moves()
+  expect player.warned_boats("") == ([1, 2], [1, 2])
+  screen = player.checked("2")
+  expect player.squares() == [place(4, 7), place(4, 3), place(2, 5)]
+  expect sailed(screen) == [true, true, false] and sidebar(screen, 8) == "In depths 2, 4 and 5"
+  expect player.squares().all(square => drawn_on(screen, square, 0).starts_with("◢▌"))
+  expect player.app.boat == 2
+  expect marked(screen, "·") == [place(3, 3), place(2, 4), place(3, 5), place(3, 6)]
+  expect player.app.log() == ["You play Breeze ↑"]
+}
+
+test "changing the card leaves the selected boat and the cursor where they are" {
+  var player = with_two_moves()
+  player.press_and_check("lk2")
+  expect player.app.boat == 2 and player.app.cursor == place(3, 4)
+}
+
+test "u takes back a carried move, which isn't carried over again" {
+  var player = with_two_moves()
+  expect sailed(player.checked("24")) == [true, true, false]
+  expect tide_on(player.checked("u")) == "←←" and player.app.boat == 1
+  expect player.squares()[..2] == [place(4, 7), place(3, 2)]
+  expect sailed(player.checked("2")) == [true, false, false]
+  expect player.squares()[..2] == [place(4, 7), place(3, 2)]
+  expect tide_on(player.checked("u")) == "↑" and player.squares()[0] == place(3, 8)
+  expect tide_on(player.checked("u")) == "calm" and player.app.game == Game.new(6)
+}
+
+test "staying put is carried over too, and only the last card is forecast and spent" {
+  var player = with_two_moves()
+  expect sailed(player.checked("\r4")) == [true, true, true]
+  forecast = player.checked("f")
+  expect tide_on(forecast) == "←← →→→" and sidebar(forecast, 8) == "In depths 3, 3 and 4"
+  expect tide_on(player.checked("2")) == "←← →→→ ↑"
+  expect player.checked("\r").contains("┃ Wind ←←   ┃")
+
+  next = player.checked("\r\r")
+  expect next.contains("Round 2 of") and tide_on(next) == "←← →→→"
+  expect player.app.game.hand(:player).map(card => card.arrows()) == ["→→", "↑", "→→", "←"]
+}
+
+test "the selected card's own number takes the moves back, and its twin's keeps them" {
+  var player = Player.new(6)
+  player.press_and_check("12")
+  player.sail_to(place(4, 7))
+  for key in ["2", "1"] {
+    expect sailed(player.checked(key)) == [false, false, false]
+    expect player.squares()[0] == place(3, 8)
+  }
+
+  // Starting afresh leaves the cutter selected.
+  _ = player.press(shift_tab)
+  player.sail_to(place(4, 7))
+  expect sailed(player.checked("3")) == [true, false, false]
+}
+
+test "a carried delivery stands, and the strandings are the new card's" {
+  var player = Player.new(10)
+  _ = player.press("1")
+  player.sail_to(place(3, 4))
+  _ = player.press("e\r3")
+  player.sail_to(place(4, 2))
+  for (key, rivals_cutter) in [("4", "stranded 2"), ("2", "")] {
+    screen = player.checked(key)
+    expect sidebar(screen, 4) == "You 2" and sidebar(screen, 5).contains("Skiff to D sailed")
+    expect drawn_on(screen, place(3, 1), 1) == "■→E" and troubles(screen)[4] == rivals_cutter
+  }
+
+  expect player.app.game.boats.all(boat => boat.stranded_turns == 0)
+  expect player.app.log().last_items(2) == ["You play Wind →→", " Your skiff +2 at A"]
+  expect player.app.log().count(line => line.starts_with("You play")) == 2
+}
+
+test "a new card that hinders the selected boat selects the next, or leaves the turn to end" {
+  var player = Player.new(21)
+  _ = player.press("1")
+  player.sail_to(place(8, 3))
+  _ = player.press("e\r1")
+  player.sail_to(place(10, 4))
+  expect player.app.boat == 1 and player.warned_boats("").0.has(0)
+  expect troubles(player.checked("2"))[1] == "aground" and player.app.boat == 2
+
+  screen = player.checked("4")
+  expect player.squares()[0] == place(10, 4) and not player.warned_boats("").0.has(0)
+  expect sidebar(screen, 4) == "You 2" and troubles(screen)[2] == "stranded 2"
+  player.press_and_check("\r")
+  expect player.app.is_masters_turn()
+}
+
+test "a move that the new card doesn't allow is dropped, with its delivery, and then forgotten" {
+  (seed, first, square, second) = each(
+    (0, "1", place(3, 5), "4"),   // upwind of ↓↓
+    (0, "2", place(1, 2), "3"),   // too far for a breeze
+    (6, "4", place(2, 9), "1"),   // mud under →→
+    (10, "4", place(4, 2), "1"),  // a delivery
+  )
+
+  var player = Player.new(u64(seed)), idle = Player.new(u64(seed))
+  _ = player.press(first)
+  player.sail_to(square)
+  expect player.squares()[0] == square
+  for key in [second, first] {
+    player.press_and_check(key)
+    _ = idle.press(key)
+    expect player.app.game == idle.app.game and player.app.log() == idle.app.log()
+  }
+}
+
+test "a move onto a square that another boat left is kept only if that boat's is" {
+  (barge, are_kept) = each((place(1, 6), true), (place(1, 2), false))
+  var player = Player.new()
+  _ = player.press("2{shift_tab}")
+  for square in [barge, place(2, 5), place(3, 3)] { player.sail_to(square) }
+  expect player.squares() == [place(2, 5), place(3, 3), barge]
+
+  expect sailed(player.checked("3")) == [are_kept, true, are_kept]
+  if not are_kept {
+    expect player.squares() == [place(3, 8), place(3, 3), place(2, 5)]
+  }
+}
+
+test "a boat that the new card grounds or strands where it began loses its move, even to stay" {
+  var player = Player.new(21)
+  _ = player.press("1")
+  player.sail_to(place(8, 3))
+  expect sailed(player.press("e\r1\r\r\r")) == [true, true, true]
+
+  (key, id, trouble, start) =
+    each(("2", 1, "aground", place(3, 2)), ("4", 2, "stranded 2", place(2, 5)))
+  expect troubles(player.checked(key))[id] == trouble
+  expect player.squares()[id] == start and not player.app.game.boats[id].has_sailed
+}
+
 test "f does nothing once the game is over" {
   var player = Player.new()
   screen = player.press("1e\r".repeat(16))
