@@ -16,13 +16,16 @@ import ./wind { Card }
 // the game when it gets to the end.
 data Voyage { boat: BoatId, route: List<Square>, at: Size = 0 }
 
+// What the advice says of the last key: why it did nothing, or how many moves it carried over.
+pub type Notice = refusal(Text) | moves_kept(Size)
+
 pub type Forecast {
   // Which of the master's cards is being tried.
   pub readonly answer: Slot = 0,
   // Which of the player's cards follows it, if they've added one.
   pub readonly next: Slot? = none,
-  // The selected boat, the cursor and the notice that closing the forecast brings back.
-  left_off: (BoatId, Square, Text),
+  // The selected boat, the cursor and the refusal that closing the forecast brings back.
+  left_off: (BoatId, Square, Notice?),
 }
 
 pub type Page = lagoon | rules | more_rules
@@ -39,8 +42,7 @@ pub type App {
   before_moves: List<(Game, BoatId)> = [],
   pub readonly boat: BoatId,
   pub readonly cursor: Square,
-  // Why the last key did nothing.
-  pub readonly notice: Text = "",
+  pub readonly notice: Notice? = none,
   pub readonly forecast: Forecast? = none,
   // The master's moves that are still to be shown.
   planned: List<Move> = [],
@@ -230,8 +232,8 @@ pub fn App.select_card(edit self, slot: Slot) {
   @before_moves = carry_over(edit game, moves)
   @game = game
   @wake.clear()
-  @notice.clear()
   @skip_hindered_boat()
+  @notice = if moves.is_empty() { none } else { :moves_kept(@before_moves.size) }
 }
 
 // Makes each move in turn, unless the rules refuse it. Returns the game before each that was made.
@@ -259,7 +261,7 @@ fn App.select_boat(edit self, id: BoatId) {
 
   @boat = id
   @cursor = @game.boats[id].square
-  @notice.clear()
+  @notice = none
 }
 
 pub fn App.cycle_boat(edit self, step: Int) {
@@ -277,7 +279,7 @@ fn App.skip_hindered_boat(edit self) {
 
 // The cursor stops at the edge of the chart.
 pub fn App.move_cursor(edit self, dx: Int, dy: Int) {
-  @notice.clear()
+  @notice = none
   column = chart.Column.of(chart.column_of(@cursor) + dx) else return
   row = chart.Row.of(chart.row_of(@cursor) + dy) else return
   @cursor = chart.square_at(column, row)
@@ -291,9 +293,10 @@ pub fn App.seek_delivery(edit self) {
   next = berths.first_where(square => square > @cursor) else berths.first()
   if next is some(square) {
     @cursor = square
-    @notice.clear()
+    @notice = none
   } else {
-    @notice = "The {boat.kind.name} has no {if @forecast is none { "★" } else { "☆" }} to go to."
+    @notice =
+      :refusal("The {boat.kind.name} has no {if @forecast is none { "★" } else { "☆" }} to go to.")
   }
 }
 
@@ -318,12 +321,12 @@ pub fn App.sail(edit self) {
 
   before = copy @game
   @game.sail(@boat, @cursor) catch refusal {
-    @notice = refusal.message
+    @notice = :refusal(refusal.message)
     return
   }
 
   @before_moves.push((before, @boat))
-  @notice.clear()
+  @notice = none
   @skip_hindered_boat()
 }
 
@@ -360,7 +363,7 @@ pub fn App.end_turn(edit self) {
 
   claim if old @game.slot is not none { after_turn(old @game) == @game }
 
-  @pass_the_turn() catch refusal { @notice = refusal.message }
+  @pass_the_turn() catch refusal { @notice = :refusal(refusal.message) }
 }
 
 // Only the prover uses this. It returns none if the rules refuse.
@@ -385,34 +388,36 @@ pub fn App.open_forecast(edit self) {
   require @is_players_turn() and @forecast is none
   claim (@forecast is not none) == (@game.slot is not none and @game.turn + 2 < 32)
   claim if @forecast is some(forecast) {
-    forecast == Forecast { answer: 0, next: none, left_off: (old @boat, old @cursor, old @notice) }
+    notice = if old @notice is some(:moves_kept(_)) { none } else { old @notice }
+    forecast == Forecast { answer: 0, next: none, left_off: (old @boat, old @cursor, notice) }
   }
 
   claim self == App { ..old self, forecast: @forecast, notice: @notice }
 
   if lookahead.is_possible(@game) {
-    @forecast = Forecast { left_off: (@boat, @cursor, replace(edit @notice, "")) }
+    if @notice is some(:moves_kept(_)) { @notice = none }
+    @forecast = Forecast { left_off: (@boat, @cursor, @notice.take()) }
   } else if @game.round() == rules.rounds {
-    @notice = "You have no next turn."
+    @notice = :refusal("You have no next turn.")
   } else {
-    @notice = rules.Refusal.no_card.message
+    @notice = :refusal(rules.Refusal.no_card.message)
   }
 }
 
 pub fn App.try_next_answer(edit self) {
   edit forecast = @forecast else panic("the forecast is open")
   forecast.answer = (forecast.answer + 1) % cards.hand_size
-  @notice.clear()
+  @notice = none
 }
 
 // Adds the player's next card to the forecast, or removes it if it's there already.
 pub fn App.toggle_next_card(edit self, slot: Slot) {
   edit forecast = @forecast else panic("the forecast is open")
   if @game.slot == slot {
-    @notice = "That card isn't drawn yet."
+    @notice = :refusal("That card isn't drawn yet.")
   } else {
     forecast.next = if forecast.next == slot { none } else { slot }
-    @notice.clear()
+    @notice = none
   }
 }
 

@@ -10,7 +10,7 @@ fn with_card(slot: Slot) -> App {
 test "nothing is highlighted until a card is selected" {
   var app = App.new(seed)
   app.sail()
-  expect app.highlights().is_empty() and app.notice == "Pick a wind card first."
+  expect app.highlights().is_empty() and app.notice == :refusal("Pick a wind card first.")
 }
 
 test "the highlights follow the card, whatever was selected before" (first: Slot, second: Slot) {
@@ -72,7 +72,7 @@ test "the cursor stops at the edges" {
 test "a turn can't end without a card" {
   var app = App.new(seed)
   app.end_turn()
-  expect app.is_players_turn() and app.notice == "Pick a wind card first."
+  expect app.is_players_turn() and app.notice == :refusal("Pick a wind card first.")
 }
 
 test "the master's boats go a square at a time, through water that's deep enough" (

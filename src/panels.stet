@@ -48,7 +48,12 @@ pub fn draw(app: App, palette: ColorSupport) -> Frame {
     frame.put(sidebar_column, log_row + at, line, plain)
   }
 
-  frame.put(0, height - 2, advice(app), if app.notice.is_empty() { heading } else { alarm })
+  frame.put(
+    0,
+    height - 2,
+    advice(app),
+    if app.notice is some(:refusal(_)) { alarm } else { heading },
+  )
   frame.put(0, height - 1, keys(app), muted)
   if app.game.is_over() { draw_closing_box(edit frame, app) }
   frame
@@ -176,7 +181,13 @@ fn condition(game: Game, id: BoatId) -> (Text, Style) {
 }
 
 fn advice(app: App) -> Text {
-  if not app.notice.is_empty() { return app.notice }
+  if app.notice is some(notice) {
+    return match notice {
+      :refusal(reason) => reason
+      :moves_kept(count) => "Moves kept: {count}."
+    }
+  }
+
   if app.forecast is some(forecast) { return forecast_advice(app, forecast) }
   if app.game.is_over() { return verdict(app.game) }
   if app.is_masters_turn() {

@@ -330,8 +330,10 @@ fn expect_true_panels(screen: Screen, app: App) {
   }
 
   advice = screen.words(22, 0, 80)
-  if not app.notice.is_empty() {
-    expect advice == app.notice
+  if app.notice is some(:refusal(reason)) {
+    expect advice == reason
+  } else if app.notice is some(:moves_kept(_)) {
+    expect advice == "Moves kept: {game.boats.count(boat => boat.has_sailed)}."
   } else if app.forecast is some(forecast) {
     expect advice == forecast_advice_line(app, forecast)
   } else if game.is_over() {

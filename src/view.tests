@@ -548,6 +548,8 @@ fn Player.checked(edit self, keys: Str) -> Text {
 
 fn Player.squares(self) -> List<Square> { @app.game.boats[..3].map(boat => boat.square) }
 
+fn Player.advice(edit self, keys: Str = "") -> Text { @checked(keys).lines()[22] }
+
 fn sailed(screen: Str) -> List<Bool> {
   [5, 6, 7].map(row => sidebar(screen, row).contains("sailed"))
 }
@@ -566,6 +568,7 @@ test "another card keeps the moves, with its own depths, marks and log" {
   var player = with_two_moves()
   expect player.warned_boats("") == ([1, 2], [1, 2])
   screen = player.checked("2")
+  expect player.advice() == "Moves kept: 2."
   expect player.squares() == [place(4, 7), place(4, 3), place(2, 5)]
   expect sailed(screen) == [true, true, false] and sidebar(screen, 8) == "In depths 2, 4 and 5"
   expect player.squares().all(square => drawn_on(screen, square, 0).starts_with("◢▌"))
@@ -580,12 +583,21 @@ test "changing the card leaves the selected boat and the cursor where they are" 
   expect player.app.boat == 2 and player.app.cursor == place(3, 4)
 }
 
+test "the count of kept moves lasts until the next action, and is no alarm" {
+  var player = with_two_moves()
+  expect player.advice("2") == "Moves kept: 2."
+  expect player.look().runs()[22].all(run => run.style.color == :usual)
+  expect player.advice("?\r") == "Moves kept: 2."
+  action = each("h", up, "\t", shift_tab, "s", "\r", "u", "e", "e\r", "2", "f", "f\r")
+  expect not player.advice(action).contains("Moves kept")
+}
+
 test "u takes back a carried move, which isn't carried over again" {
   var player = with_two_moves()
-  expect sailed(player.checked("24")) == [true, true, false]
+  expect sailed(player.checked("24")) == [true, true, false] and player.advice() == "Moves kept: 2."
   expect tide_on(player.checked("u")) == "←←" and player.app.boat == 1
   expect player.squares()[..2] == [place(4, 7), place(3, 2)]
-  expect sailed(player.checked("2")) == [true, false, false]
+  expect sailed(player.checked("2")) == [true, false, false] and player.advice() == "Moves kept: 1."
   expect player.squares()[..2] == [place(4, 7), place(3, 2)]
   expect tide_on(player.checked("u")) == "↑" and player.squares()[0] == place(3, 8)
   expect tide_on(player.checked("u")) == "calm" and player.app.game == Game.new(6)
@@ -593,7 +605,7 @@ test "u takes back a carried move, which isn't carried over again" {
 
 test "staying put is carried over too, and only the last card is forecast and spent" {
   var player = with_two_moves()
-  expect sailed(player.checked("\r4")) == [true, true, true]
+  expect sailed(player.checked("\r4")) == [true, true, true] and player.advice() == "Moves kept: 3."
   forecast = player.checked("f")
   expect tide_on(forecast) == "←← →→→" and sidebar(forecast, 8) == "In depths 3, 3 and 4"
   expect tide_on(player.checked("2")) == "←← →→→ ↑"
@@ -606,17 +618,17 @@ test "staying put is carried over too, and only the last card is forecast and sp
 
 test "the selected card's own number takes the moves back, and its twin's keeps them" {
   var player = Player.new(6)
-  player.press_and_check("12")
+  expect not player.advice("12").contains("Moves kept")
   player.sail_to(place(4, 7))
   for key in ["2", "1"] {
     expect sailed(player.checked(key)) == [false, false, false]
-    expect player.squares()[0] == place(3, 8)
+    expect player.squares()[0] == place(3, 8) and not player.advice().contains("Moves kept")
   }
 
   // Starting afresh leaves the cutter selected.
   _ = player.press(shift_tab)
   player.sail_to(place(4, 7))
-  expect sailed(player.checked("3")) == [true, false, false]
+  expect sailed(player.checked("3")) == [true, false, false] and player.advice() == "Moves kept: 1."
 }
 
 test "a carried delivery stands, and the strandings are the new card's" {
@@ -627,6 +639,7 @@ test "a carried delivery stands, and the strandings are the new card's" {
   player.sail_to(place(4, 2))
   for (key, rivals_cutter) in [("4", "stranded 2"), ("2", "")] {
     screen = player.checked(key)
+    expect player.advice() == "Moves kept: 1."
     expect sidebar(screen, 4) == "You 2" and sidebar(screen, 5).contains("Skiff to D sailed")
     expect drawn_on(screen, place(3, 1), 1) == "■→E" and troubles(screen)[4] == rivals_cutter
   }
@@ -644,6 +657,7 @@ test "a new card that hinders the selected boat selects the next, or leaves the 
   player.sail_to(place(10, 4))
   expect player.app.boat == 1 and player.warned_boats("").0.has(0)
   expect troubles(player.checked("2"))[1] == "aground" and player.app.boat == 2
+  expect player.advice() == "Moves kept: 1."
 
   screen = player.checked("4")
   expect player.squares()[0] == place(10, 4) and not player.warned_boats("").0.has(0)
@@ -665,7 +679,7 @@ test "a move that the new card doesn't allow is dropped, with its delivery, and 
   player.sail_to(square)
   expect player.squares()[0] == square
   for key in [second, first] {
-    player.press_and_check(key)
+    expect (player.advice(key) == "Moves kept: 0.") == (key == second)
     _ = idle.press(key)
     expect player.app.game == idle.app.game and player.app.log() == idle.app.log()
   }

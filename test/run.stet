@@ -1,7 +1,8 @@
 // Types into the built program, PROGRAM, on a terminal of its own, and checks what it draws.
 //
 // It plays a whole game, in which the player leaves the boats where they are and tries every pair
-// of cards in the forecast, and once types while the terminal is too small.
+// of cards in the forecast. Once it types while the terminal is too small, and once it carries its
+// moves through every card.
 import exec
 import net
 import settings
@@ -45,6 +46,10 @@ fn main() {
   _ = tasks.sleep(2s)
   resize(terminal, edit screen, 80, 24)
   wait_for(terminal, edit screen, "┏━ 2 ━")
+
+  // No first card grounds a boat, so each of them lets all three stay where they are.
+  terminal.add("\r\r\r3412".bytes)
+  wait_for(terminal, edit screen, "Moves kept: 3.")
 
   // The master's first turn runs on the real clock, and Enter hurries the rest.
   terminal.add("e".bytes)
