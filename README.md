@@ -10,7 +10,7 @@ also pushes the water out from under someone else.
 
 | Key | What it does |
 |-|-|
-| 1 to 4 | Select a wind card. The depths and the green destinations change at once. |
+| 1 to 4 | Select a wind card. The depths and the green destinations change at once, and your moves are kept if it allows them. Its number again takes them all back. |
 | Tab, Shift-Tab | Select a boat. |
 | Arrows or h j k l | Move the cursor. |
 | Enter or Space | Sail to the cursor. After the last boat, end the turn. In the master's turn, hurry it. |
@@ -51,6 +51,20 @@ hands are face up. The higher score wins.
   would strand the boat. It also marks each of your boats that one would strand where it stands, on
   the chart and in the sidebar. Round 16 has no warnings, since you have no turn left to lose.
 - **Cargo.** A boat that stops on a square touching its pier delivers, and loads the cargo there.
+
+## Changing your card
+Nothing is final until you end your turn, and only the card that you end it with is spent. Select
+another, and your moves are carried over to it, with their deliveries. Keeping a boat where it is with
+Enter is a move too. The advice says how many, as in "Moves kept: 2.", and the tide, the strandings, the
+marks, the forecast and the log are the new card's.
+
+The rules still hold. The new card is played first, and then your moves are made again in order. One
+that it doesn't allow is dropped for good, and that boat is back where it began the turn. That happens
+if the square is now out of reach, too shallow or taken, or if the card grounds or strands the boat
+before it sails.
+
+**u** takes back a carried move like any other, and leaves the new card selected. To start afresh, press
+the selected card's own number.
 
 ## Looking ahead
 Once you've selected a card, in any round but the last, **f** shows a forecast: the lagoon as it would

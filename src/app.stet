@@ -61,6 +61,9 @@ pub type App {
     if @game.turn == old @game.turn { @turn_start == old @turn_start }
   }
   claim every entry in @before_moves { entry.0.slot is not none }
+  // However many cards were tried, only the selected one is in the tide, and none is spent yet.
+  claim has_one_card_since(@game, @turn_start)
+  claim every entry in @before_moves { has_one_card_since(entry.0, @turn_start) }
   // The player can only select their own boats.
   claim @game.boats[@boat].side is :player
   claim every entry in @before_moves { @game.boats[entry.1].side is :player }
@@ -77,6 +80,11 @@ pub type App {
         and before.left_off == (@forecast?.left_off else (@boat, @cursor, @notice))
     }
   }
+
+spec fn has_one_card_since(game: Game, start: Game) -> Bool {
+  slot = game.slot else return game == start
+  game.played == start.played + [start.hand(start.mover())[slot]] and game.has_same_cards(start)
+}
 
 const own_boats = fleet.boats_of(:player)
 
@@ -343,6 +351,26 @@ pub fn App.undo(edit self) {
   (game, boat) = @before_moves.pop() else (@turn_start, @boat)
   @game = game
   @select_boat(boat)
+}
+
+// Only the prover uses this. After any change of card, one undo for each move that was kept and one
+// for the card bring back the game as it was when the turn began.
+pub fn undo_restores_the_turn(take app: App, slot: Slot) -> Bool {
+  require app.is_players_turn() and app.forecast is none
+  claim result
+
+  start = copy app.turn_start
+  app.select_card(slot) catch _ { return false }
+  kept = app.before_moves.size
+  for undone in 0..kept {
+    invariant app.before_moves.size == kept - undone
+    invariant app.turn_start == start and app.forecast is none
+
+    app.undo()
+  }
+
+  app.undo()
+  app.game == start
 }
 
 // Ends the player's turn, or says why it can't end yet.

@@ -137,6 +137,9 @@ pub spec fn Game.looks_like(self, other: Game) -> Bool {
     and @cards[1].hand == other.cards[1].hand
 }
 
+// Says that two games have the same hands and the same piles.
+pub spec fn Game.has_same_cards(self, other: Game) -> Bool { @cards == other.cards }
+
 // Returns the tide that there would be if this card were the next.
 pub fn Game.tide_with(self, card: Card) -> Tide { Tide.after(@played + [card]) }
 

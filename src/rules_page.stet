@@ -53,11 +53,20 @@ pub fn draw_first() -> Frame {
 pub fn draw_second() -> Frame {
   sections: List<(Text, List<Text>)> = [
     (
+      "Cards",
+      [
+        "Select another card, and this turn's moves are kept, in order, if it",
+        "allows them. Any other boat goes back. u takes back a kept move, and",
+        "the selected card's own number takes back all of your moves.",
+      ],
+    ),
+    (
       "f",
       [
         "Once you've selected a card, f shows a forecast: the lagoon if you",
         "ended your turn now and the master played its first card. Each",
         "further f tries its next card, which is shown in [ ].",
+        "Esc, Enter or Space closes the forecast, and all is as you left it.",
       ],
     ),
     (
@@ -69,7 +78,6 @@ pub fn draw_second() -> Frame {
         "master's boats will really move, and may block a ○ or clear the way.",
       ],
     ),
-    ("Esc", ["Esc, Enter or Space closes the forecast, and all is as you left it."]),
     (
       "Mark ?",
       [
@@ -78,8 +86,13 @@ pub fn draw_second() -> Frame {
         "would float it there. Put the cursor on the ? to see which card.",
       ],
     ),
-    ("s", ["Move the cursor to the selected boat's next ★, or ☆ in the forecast."]),
-    ("Depths", ["The sidebar gives the depths under each side's three boats, in order."]),
+    (
+      "Also",
+      [
+        "s moves the cursor to the selected boat's next ★, or ☆ in a forecast.",
+        "The sidebar gives the depths under each side's three boats, in order.",
+      ],
+    ),
   ]
 
   draw(sections, "Tab turns back to page 1.")

@@ -930,6 +930,8 @@ test "Tab turns to the page about looking ahead, and the rules always open on th
   first = player.press("?")
   second = player.press(each("\t", shift_tab))
   for words in [
+    "Select another card, and this turn's moves are kept, in order, if it",
+    "own number takes back all of your moves.",
     "f shows a forecast",
     "sail to ○, and deliver at ☆",
     "shows ?",
