@@ -138,8 +138,15 @@ These are about one side.
   isn't drawn yet, and has the same tide and boats whatever order the piles are in. Nothing that's done
   in it changes the game, your undo or the log, and closing it brings back your boat and cursor.
   Drawing it, with its ○ and ☆ and with no undrawn card, is only tested, and so is choosing its cards.
+- **Changing your card** leaves the game and your undo just as if you had selected that card first and
+  tried the same moves in the same order, leaving out any that you took back. Each boat is then either
+  on the square that you chose, afloat and unstranded, or where it began with the cargo that it had.
+  However many cards you try, only the one that you end your turn with is spent and stays in the tide.
+  Selecting the same card again takes back the turn's moves, points and cargo. The count in the advice,
+  and where the selection and the cursor end up, are only tested.
 - **Undo** goes back to the game as it was before the last move, or before the card, and never to an
-  earlier turn. Selecting a card takes back the turn's moves, points and cargo.
+  earlier turn. After any change of card, undoing each kept move and then the card brings back the game
+  as it was when your turn began.
 
 ## What's only tested
 No proof reaches the screen or the keys. Tests compare each square, the sidebar, the hand and the

@@ -64,6 +64,8 @@ pub type App {
   // However many cards were tried, only the selected one is in the tide, and none is spent yet.
   claim has_one_card_since(@game, @turn_start)
   claim every entry in @before_moves { has_one_card_since(entry.0, @turn_start) }
+  // A boat stays as its move left it, in the game and in each later one that undo can bring back.
+  claim are_still_made(@before_moves, @game)
   // The player can only select their own boats.
   claim @game.boats[@boat].side is :player
   claim every entry in @before_moves { @game.boats[entry.1].side is :player }
@@ -84,6 +86,15 @@ pub type App {
 spec fn has_one_card_since(game: Game, start: Game) -> Bool {
   slot = game.slot else return game == start
   game.played == start.played + [start.hand(start.mover())[slot]] and game.has_same_cards(start)
+}
+
+spec fn are_still_made(before_moves: [(Game, BoatId)], game: Game) -> Bool {
+  every at in 0..before_moves.size {
+    id = before_moves[at].1
+    game.boats[id].has_sailed and every later in at + 1..before_moves.size {
+      before_moves[later].0.boats[id] == game.boats[id]
+    }
+  }
 }
 
 const own_boats = fleet.boats_of(:player)
@@ -234,6 +245,26 @@ pub fn App.select_card(edit self, slot: Slot) {
     @before_moves.is_empty() and is_unmoved(@game, @turn_start)
   }
 
+  // With another, the game and its undo are as if it had come first and the same moves been tried.
+  claim if succeeds and old @game.slot != slot {
+    master.after_card(@turn_start, slot) is some(fresh)
+      and @game == after_trying(fresh, (old self).moves())
+      and @before_moves == undo_after_trying(fresh, (old self).moves())
+  }
+
+  // No boat ends up where the player didn't send it, or sails off the mud or onto it.
+  claim every id: BoatId {
+    (boat, start) = (@game.boats[id], @turn_start.boats[id])
+    if succeeds and boat.has_sailed {
+      old @game.boats[id].has_sailed
+        and boat.square == old @game.boats[id].square
+        and boat.stranded_turns == 0
+        and min(@game.depth(start.square), @game.depth(boat.square)) >= boat.kind.draft
+    } else if succeeds {
+      boat == Boat { ..start, stranded_turns: boat.stranded_turns }
+    }
+  }
+
   moves = if @game.slot == slot { [] } else { @moves() }
   var game = copy @turn_start
   game.play(slot)
@@ -246,6 +277,9 @@ pub fn App.select_card(edit self, slot: Slot) {
 
 // Makes each move in turn, unless the rules refuse it. Returns the game before each that was made.
 fn carry_over(edit game: Game, moves: [Move]) -> List<(Game, BoatId)> {
+  claim game == after_trying(old game, moves) and result == undo_after_trying(old game, moves)
+  claim are_still_made(result, game)
+
   var before_moves = List<(Game, BoatId)>()
   for move in moves {
     before = copy game
@@ -254,6 +288,20 @@ fn carry_over(edit game: Game, moves: [Move]) -> List<(Game, BoatId)> {
   }
 
   before_moves
+}
+
+// The rule for carrying moves over: each is tried in order, and a refused one changes nothing.
+spec fn after_trying(game: Game, moves: [Move]) -> Game {
+  move = moves.last() else return game
+  before = after_trying(game, moves[..moves.size - 1])
+  master.after_move(before, move) else before
+}
+
+spec fn undo_after_trying(game: Game, moves: [Move]) -> [(Game, BoatId)] {
+  move = moves.last() else return []
+  before = after_trying(game, moves[..moves.size - 1])
+  earlier = undo_after_trying(game, moves[..moves.size - 1])
+  if before.may_sail(move.boat, move.to) { earlier + [(before, move.boat)] } else { earlier }
 }
 
 spec fn is_unmoved(game: Game, start: Game) -> Bool {
@@ -327,6 +375,11 @@ pub fn App.sail(edit self) {
       old @before_moves
     }
 
+  // A move that's made is the last to be carried over, and the earlier ones stand.
+  claim if (old self).highlights().has(old @cursor) {
+    @moves() == (old self).moves() + [Move { boat: old @boat, to: old @cursor }]
+  }
+
   before = copy @game
   @game.sail(@boat, @cursor) catch refusal {
     @notice = :refusal(refusal.message)
@@ -347,6 +400,9 @@ pub fn App.undo(edit self) {
   } else {
     @game == @turn_start
   }
+
+  // A move that's taken back is no longer one to carry over.
+  claim @moves() == (old self).moves()[..@before_moves.size]
 
   (game, boat) = @before_moves.pop() else (@turn_start, @boat)
   @game = game

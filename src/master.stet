@@ -47,12 +47,12 @@ spec fn outcome(game: Game, slot: Slot, moves: [Move]) -> Game? {
 }
 
 // These return none if the rules refuse.
-fn after_card(take game: Game, slot: Slot) -> Game? {
+pub fn after_card(take game: Game, slot: Slot) -> Game? {
   game.play(slot) catch _ { return none }
   game
 }
 
-fn after_move(take game: Game, move: Move) -> Game? {
+pub fn after_move(take game: Game, move: Move) -> Game? {
   game.sail(move.boat, move.to) catch _ { return none }
   game
 }
