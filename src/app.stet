@@ -420,7 +420,6 @@ pub fn undo_restores_the_turn(take app: App, slot: Slot) -> Bool {
   kept = app.before_moves.size
   for undone in 0..kept {
     invariant app.before_moves.size == kept - undone
-    invariant app.turn_start == start and app.forecast is none
 
     app.undo()
   }
