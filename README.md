@@ -113,40 +113,40 @@ These hold for both sides alike.
   after that is never refused, and the next begins with no boat having sailed. Playing a card, sailing
   and ending a turn can't crash in the rules themselves.
 
-These are about one side.
+These are about the master.
 - **The master** always comes up with a plan, and the rules accept its card and each of its moves. It
   draws no card while it plans, and its plan is the same whatever order the piles are in. Playing
   that plan out a step at a time is only tested, and each move is checked again at run time.
-- **The master's last turn** is played for points. It takes its barge, cutter and skiff in that order,
-  and each delivers if it can reach its pier. No other card would earn it more that way, and nor would
-  any single move. It can still miss a delivery when its own boats are in each other's way.
-- **Highlights.** Selecting a card makes it the latest card, and the list of squares to highlight is
-  exactly where the selected boat, which is always one of yours, may then sail. In a forecast the list
-  is empty.
-- **Warnings.** Before round 16, once you've selected a card, the check behind ! names a gale in the
-  master's hand that would strand your boat, on a destination or where it stands. If it names none, no
-  card that the master plays next will strand the boat there, though it may still run aground. In
-  round 16, or in a forecast, it names none. Drawing the ! is only tested.
-- **The ? mark.** The check behind it names the master's first card after which none of the cards that
-  you keep would float the boat there, at just the times that "Looking ahead" gives. If you end your
-  turn before round 16 with a boat afloat and unstranded, and neither check names a card for it, then
-  whatever the master plays and wherever it sails, a card that you kept leaves that boat free to sail.
-  Drawing the ? is only tested.
+- **The master's last turn** is played for points. It earns at least as much as any one move could,
+  with any of its cards, and it picks the card for which its own plan earns most. That it makes
+  several deliveries when it can is only tested, and it can miss one if its own boats block each other.
+
+These are about what the game works out for you. Drawing it is only tested.
+- **Highlights** are exactly where the selected boat, which is always one of yours, may sail with the
+  selected card. A forecast has none.
+- **The ! mark.** Before round 16, once you've selected a card, a boat or a destination gets ! just
+  when a gale in the master's hand would strand the boat there. A boat with no ! may still run aground.
+  There's no ! in round 16, or in a forecast.
+- **The ? mark** follows the rule in "Looking ahead", and names the first such card. If you end your
+  turn before round 16 with a boat afloat, unstranded and with no ! or ?, then whatever the master
+  does, a card that you kept leaves it afloat and unstranded. Shallows, other boats or the wind may
+  still leave it nowhere to go.
 - **The forecast** opens just when you've selected a card before round 16, on the master's first card
   and with none of yours. If you end your turn and the cards are played as forecast, the tide and your
-  boats are as it worked them out, wherever the master sails. It moves no boat, never tries a card that
-  isn't drawn yet, and has the same tide and boats whatever order the piles are in. Nothing that's done
-  in it changes the game, your undo or the log, and closing it brings back your boat and cursor.
-  Drawing it, with its ○ and ☆ and with no undrawn card, is only tested, and so is choosing its cards.
-- **Changing your card** leaves the game and your undo just as if you had selected that card first and
-  tried the same moves in the same order, leaving out any that you took back. Each boat is then either
-  on the square that you chose, afloat and unstranded, or where it began with the cargo that it had.
-  However many cards you try, only the one that you end your turn with is spent and stays in the tide.
-  Selecting the same card again takes back the turn's moves, points and cargo. The count in the advice,
-  and where the selection and the cursor end up, are only tested.
-- **Undo** goes back to the game as it was before the last move, or before the card, and never to an
-  earlier turn. After any change of card, undoing each kept move and then the card brings back the game
-  as it was when your turn began.
+  boats are as forecast, wherever the master sails. It moves no boat, and its tide and boats don't
+  depend on undrawn cards. Nothing that you do in it changes the game, your undo or the log, and
+  closing it brings back your boat and cursor. Choosing its cards, its ○ and ☆, and keeping undrawn
+  cards off the screen are only tested.
+- **Changing your card** is the same as selecting that card first and trying your moves in the same
+  order. Any that it doesn't allow is dropped. A move that you took back, or that an earlier card
+  dropped, isn't tried. Each boat is then either on the square that you chose, afloat and unstranded,
+  or where it began with the cargo that it had. However many cards you try, only the one that you end
+  your turn with is spent and stays in the tide. Picking the card that's already selected takes back
+  the turn's moves, points and cargo. The count in the advice, and where the selection and the cursor
+  end up, are only tested.
+- **Undo** takes back your last move, or the card if no move is left. It never goes back to a card that
+  you tried before, or to an earlier turn. After any change of card, undoing each kept move and then
+  the card brings back the game as it was when your turn began.
 
 ## What's only tested
 No proof reaches the screen or the keys. Tests compare each square, the sidebar, the hand and the
