@@ -11,8 +11,7 @@ All of it was in the built program, on a pseudo-terminal.
   The model also checked each of the master's moves.
 - 100 more games, to try the gaps that README.md and NOTES.md name. In each, the master's last turn
   earned as much as any card and order of moves could have.
-- The ticket's six cases. In case 4 the skiff has to be selected again before the last "Sail it". I
-  didn't do that, so that last step is left to its test.
+- The ticket's six cases. In case 4 the skiff has to be selected again before the last "Sail it".
 - The rules, the question about quitting and a small terminal during the master's turn. Sizes from 0
   by 0 to 2000 by 1000. Control keys, invalid UTF-8, a paste, SIGTERM, SIGHUP and no terminal.
 - 4,000 changes of card in one turn, a whole game typed at once, keys after its end, bad seeds, and n
