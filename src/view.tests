@@ -685,6 +685,58 @@ test "a move that the new card doesn't allow is dropped, with its delivery, and 
   }
 }
 
+test "a dropped move comes back with its card, and so does its delivery, until it's taken back" {
+  var player = Player.new(10)
+  _ = player.press("4s\r")
+  for key in ["1", "2"] {
+    expect player.advice(key) == "Moves kept: 0. Not with this card: skiff."
+    expect player.squares()[0] == place(3, 8) and player.app.game.score(:player) == 0
+  }
+
+  screen = player.checked("4")
+  expect player.advice() == "Moves kept: 1." and player.squares()[0] == place(2, 2)
+  expect sidebar(screen, 4) == "You 2" and sidebar(screen, 5).contains("Skiff to D sailed")
+  expect drawn_on(screen, place(3, 1), 1) == "■→E"
+  expect player.app.log() == ["You play Gale ↑↑↑", " Your skiff +2 at A"]
+  expect not player.advice("u14").contains("Moves kept") and player.squares()[0] == place(3, 8)
+}
+
+test "sailing a boat replaces its dropped move, and the card's own number forgets the new one" {
+  var player = Player.new(10)
+  _ = player.press("4s\r1{shift_tab}")
+  player.sail_to(place(3, 7))
+  expect player.advice("4") == "Moves kept: 0. Not with this card: skiff."
+  expect player.squares()[0] == place(3, 8) and player.app.game.score(:player) == 0
+  expect player.advice("1") == "Moves kept: 1." and player.squares()[0] == place(3, 7)
+  expect not player.advice("441").contains("Moves kept") and player.squares()[0] == place(3, 8)
+}
+
+test "u doesn't forget a dropped move that was made before the one that it takes back" {
+  var player = Player.new()
+  _ = player.press("1")
+  player.sail_to(place(1, 4))
+  _ = player.press("\t")
+  player.sail_to(place(3, 4))
+  expect player.advice("4") == "Moves kept: 0. Not with this card: skiff, barge."
+  expect player.advice("3") == "Moves kept: 1. Not with this card: skiff."
+  player.press_and_check("u")
+  expect player.squares()[2] == place(2, 5)
+  expect player.advice("1") == "Moves kept: 1."
+  expect player.squares() == [place(1, 4), place(3, 2), place(2, 5)]
+}
+
+test "a dropped move outlasts a forecast, but not taking back an earlier move" {
+  var player = Player.new(6)
+  _ = player.press("1\t")
+  player.sail_to(place(4, 3))
+  _ = player.press("\t")
+  player.sail_to(place(8, 3))
+  expect player.advice("4") == "Moves kept: 1. Not with this card: skiff."
+  expect player.advice("f\r1") == "Moves kept: 2."
+  expect sailed(player.checked("4u1")) == [false, false, false]
+  expect not player.advice().contains("Moves kept")
+}
+
 test "a move onto a square that another boat left is kept only if that boat's is" {
   (barge, are_kept) = each((place(1, 6), true), (place(1, 2), false))
   var player = Player.new()
