@@ -428,6 +428,23 @@ pub fn undo_restores_the_turn(take app: App, slot: Slot) -> Bool {
   app.game == start
 }
 
+// Only the prover uses this. Looking at other cards costs nothing: back at the card that the player
+// had, all is as they left it but for the selected boat, the cursor and the advice.
+pub fn returning_restores_the_moves(take app: App, others: [Slot], slot: Slot) -> Bool {
+  require app.is_players_turn() and app.forecast is none and app.game.slot == slot
+  require others.size > 0 and others.first() != slot and others.last() != slot
+  require every at in 1..others.size { others[at - 1] != others[at] }
+  claim result
+
+  left = copy app
+  for other in others {
+    app.select_card(other) catch _ { return false }
+  }
+
+  app.select_card(slot) catch _ { return false }
+  app == App { ..left, boat: app.boat, cursor: app.cursor, notice: app.notice }
+}
+
 // Ends the player's turn, or says why it can't end yet.
 pub fn App.end_turn(edit self) {
   require @forecast is none
