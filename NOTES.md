@@ -1,12 +1,7 @@
 # Notes
 
 ## Open questions
-- What should become of a move that the new card doesn't allow? The ticket carries every move over,
-  but that could take a boat through shallows, into the wind or onto another boat, against rules 1
-  and 5. So the moves are made again in the order that I made them, and one that the rules refuse at
-  its place in that order is dropped. Its boat is back where it began the turn, with no delivery.
-- Should a dropped move come back when I return to a card that allows it? For now it's forgotten, like
-  one that I took back.
+None.
 
 ## What must always hold
 1. A boat moves only through squares at least as deep as it needs, and never straight into the wind.
@@ -28,6 +23,9 @@
 14. However many cards I try, only the one that I end my turn with is spent and stays in the tide.
 15. After any change of card, pressing u often enough brings back the game as it was when my turn
     began.
+16. If I only select other cards, never one twice running, and then return to the card that I had, my
+    boats, cargo, score and undo are as I left them.
+17. A move that I took back or replaced, or made in an earlier turn, never comes back.
 
 ## Other rules
 - The player goes first. The chart and the starting boats and cargo are the same upside down, and
@@ -44,8 +42,8 @@
   began the turn. Such a boat loses its move, even if that was to stay where it is.
 - A carried delivery loads what's waiting at the pier, which is other cargo than before if an earlier
   delivery there was dropped.
-- If every move is dropped, the advice says "Moves kept: 0." Opening the forecast is an action that
-  ends the count, but showing the rules or the question about quitting isn't.
+- "Moves kept" and the boats that follow it show until my next action. Opening the forecast is one,
+  but showing the rules or the question about quitting isn't.
 - In its last turn the master plays only for points, and leaves a boat where it is unless it delivers.
 - Equal scores are a draw, and cargo that's still aboard earns nothing.
 - In round 16, f says "You have no next turn." even before a card is selected.

@@ -59,12 +59,17 @@ Enter is a move too. The advice says how many, as in "Moves kept: 2.", and the t
 marks, the forecast and the log are the new card's.
 
 The rules still hold. The new card is played first, and then your moves are made again in order. One
-that it doesn't allow is dropped for good, and that boat is back where it began the turn. That happens
-if the square is now out of reach, too shallow or taken, or if the card grounds or strands the boat
-before it sails.
+that it doesn't allow is dropped, and that boat is back where it began the turn. That happens if the
+square is now out of reach, too shallow or taken, or if the card grounds or strands the boat before it
+sails. No other order is tried. The advice names those boats: "Moves kept: 1. Not with this card:
+skiff, barge."
 
-**u** takes back a carried move like any other, and leaves the new card selected. To start afresh, press
-the selected card's own number.
+A dropped move is remembered, and comes back with a card that allows it, until it's forgotten:
+- Sailing that boat forgets its dropped move. The new one goes last.
+- **u** takes back your last kept move, and leaves the card selected. It forgets that move, and any
+  dropped move that you made after it.
+- With no kept move, **u** takes back the card, and forgets them all. So does ending the turn, or
+  pressing the selected card's own number to start afresh.
 
 ## Looking ahead
 Once you've selected a card, in any round but the last, **f** shows a forecast: the lagoon as it would
@@ -137,14 +142,16 @@ These are about what the game works out for you. Drawing it is only tested.
   depend on undrawn cards. Nothing that you do in it changes the game, your undo or the log, and
   closing it brings back your boat and cursor. Choosing its cards, its ○ and ☆, and keeping undrawn
   cards off the screen are only tested.
-- **Changing your card** is the same as selecting that card first and trying your moves in the same
-  order. Any that it doesn't allow is dropped. A move that you took back, or that an earlier card
-  dropped, isn't tried. Each boat is then either on the square that you chose, afloat and unstranded,
-  or where it began with the cargo that it had. However many cards you try, only the one that you end
-  your turn with is spent and stays in the tide. Picking the card that's already selected takes back
-  the turn's moves, points and cargo. The count in the advice, and where the selection and the cursor
-  end up, are only tested.
-- **Undo** takes back your last move, or the card if no move is left. It never goes back to a card that
+- **Changing your card** is the same as selecting that card first and trying your remembered moves in
+  order. Any that it doesn't allow is dropped. Each boat is then either on the square that you chose,
+  afloat and unstranded, or where it began with the cargo that it had. However many cards you try, only
+  the one that you end your turn with is spent and stays in the tide. Picking the card that's already
+  selected takes back the turn's moves, points and cargo. The count and the boats in the advice, and
+  where the selection and the cursor end up, are only tested.
+- **Moves are remembered** and forgotten just as "Changing your card" says, so one that you took back or
+  replaced, or made in an earlier turn, never comes back. If you only select other cards, never one
+  twice running, and then return to yours, your boats, cargo, score and undo are as you left them.
+- **Undo** takes back your last kept move, or the card if there's none. It never goes back to a card that
   you tried before, or to an earlier turn. After any change of card, undoing each kept move and then
   the card brings back the game as it was when your turn began.
 

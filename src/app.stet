@@ -38,8 +38,8 @@ pub type App {
   pub readonly game: Game,
   // The game before this turn's card.
   turn_start: Game,
-  // The game before each of the player's moves in this turn.
-  before_moves: List<(Game, BoatId)> = [],
+  // The player's moves in this turn, in order, including those that the selected card drops.
+  moves: List<Move> = [],
   pub readonly boat: BoatId,
   pub readonly cursor: Square,
   pub readonly notice: Notice? = none,
@@ -54,21 +54,24 @@ pub type App {
 }
   // Nothing that the player can go back to is from an earlier turn.
   claim @turn_start.slot is none and @turn_start.turn == @game.turn
-  claim every entry in @before_moves { entry.0.turn == @game.turn }
+  claim if @game.slot is none or @game.turn % 2 == 1 { @moves.is_empty() }
   // The start of a turn is the game as it was before the card, and stays so until the turn ends.
   claim if @game.slot is none { @game == @turn_start }
   claim every method except [finish_masters_turn] {
     if @game.turn == old @game.turn { @turn_start == old @turn_start }
   }
-  claim every entry in @before_moves { entry.0.slot is not none }
   // However many cards were tried, only the selected one is in the tide, and none is spent yet.
   claim has_one_card_since(@game, @turn_start)
-  claim every entry in @before_moves { has_one_card_since(entry.0, @turn_start) }
-  // A boat stays as its move left it, in the game and in each later one that undo can bring back.
-  claim are_still_made(@before_moves, @game)
+  // The player's game is always the selected card and then the remembered moves, one to a boat.
+  claim if @game.turn % 2 == 0 and @game.slot is some(slot) {
+    master.after_card(@turn_start, slot) is some(fresh) and @game == after_trying(fresh, @moves)
+  }
+  claim are_of_different_boats(@moves)
+  // The master's wake is hidden under the player's card.
+  claim if @game.turn % 2 == 0 and @game.slot is not none { @wake.is_empty() }
   // The player can only select their own boats.
   claim @game.boats[@boat].side is :player
-  claim every entry in @before_moves { @game.boats[entry.1].side is :player }
+  claim every move in @moves { move.boat < 3 }
   claim if @forecast is some(forecast) { @game.boats[forecast.left_off.0].side is :player }
   // A forecast is of a turn that's still to come, and never tries a card that isn't drawn yet.
   claim if @forecast is some(forecast) {
@@ -77,7 +80,7 @@ pub type App {
   // Nothing that's done in a forecast changes the game, or what closing the forecast brings back.
   claim every method {
     if old @forecast is some(before) {
-      (@game, @turn_start, @before_moves) == (old @game, old @turn_start, old @before_moves)
+      (@game, @turn_start, @moves) == (old @game, old @turn_start, old @moves)
         and (@old_news, @wake, @planned) == (old @old_news, old @wake, old @planned)
         and before.left_off == (@forecast?.left_off else (@boat, @cursor, @notice))
     }
@@ -88,12 +91,9 @@ spec fn has_one_card_since(game: Game, start: Game) -> Bool {
   game.played == start.played + [start.hand(start.mover())[slot]] and game.has_same_cards(start)
 }
 
-spec fn are_still_made(before_moves: [(Game, BoatId)], game: Game) -> Bool {
-  every at in 0..before_moves.size {
-    id = before_moves[at].1
-    game.boats[id].has_sailed and every later in at + 1..before_moves.size {
-      before_moves[later].0.boats[id] == game.boats[id]
-    }
+spec fn are_of_different_boats(moves: [Move]) -> Bool {
+  every later in 0..moves.size {
+    every earlier in 0..later { moves[earlier].boat != moves[later].boat }
   }
 }
 
@@ -222,10 +222,11 @@ pub fn App.has_finished_sailing(self) -> Bool {
   @game.slot is not none and own_boats.all(id => @game.hindrance(id) is not none)
 }
 
-// Returns the player's moves in this turn, in order. A boat sails only once, so it's still where
-// its move ended.
-fn App.moves(self) -> List<Move> {
-  @before_moves.map(((_, boat)) => Move { boat, to: @game.boats[boat].square })
+fn App.kept_count(self) -> Size { own_boats.count(id => @game.boats[id].has_sailed) }
+
+// Returns the boats whose remembered moves the selected card doesn't allow.
+pub fn App.dropped_boats(self) -> List<BoatId> {
+  own_boats.filter(id => not @game.boats[id].has_sailed and @moves.any(move => move.boat == id))
 }
 
 // Starts the turn again with this card, and carries over the moves that the rules allow with it.
@@ -241,23 +242,22 @@ pub fn App.select_card(edit self, slot: Slot) {
   claim @turn_start == old @turn_start
 
   // With the same card, every move is taken back, with its points and its cargo.
-  claim if succeeds and (old @game.slot == slot or (old @before_moves).is_empty()) {
-    @before_moves.is_empty() and is_unmoved(@game, @turn_start)
+  claim if succeeds and (old @game.slot == slot or (old @moves).is_empty()) {
+    @moves.is_empty() and is_unmoved(@game, @turn_start)
   }
 
-  // With another, the game and its undo are as if it had come first and the same moves been tried.
+  // With another, it's as if it had come first and the same moves been tried. None is forgotten.
   claim if succeeds and old @game.slot != slot {
     master.after_card(@turn_start, slot) is some(fresh)
-      and @game == after_trying(fresh, (old self).moves())
-      and @before_moves == undo_after_trying(fresh, (old self).moves())
+      and @game == after_trying(fresh, old @moves)
+      and @moves == old @moves
   }
 
   // No boat ends up where the player didn't send it, or sails off the mud or onto it.
   claim every id: BoatId {
     (boat, start) = (@game.boats[id], @turn_start.boats[id])
     if succeeds and boat.has_sailed {
-      old @game.boats[id].has_sailed
-        and boat.square == old @game.boats[id].square
+      (old @moves).has(Move { boat: id, to: boat.square })
         and boat.stranded_turns == 0
         and min(@game.depth(start.square), @game.depth(boat.square)) >= boat.kind.draft
     } else if succeeds {
@@ -265,43 +265,59 @@ pub fn App.select_card(edit self, slot: Slot) {
     }
   }
 
-  moves = if @game.slot == slot { [] } else { @moves() }
-  var game = copy @turn_start
-  game.play(slot)
-  @before_moves = carry_over(edit game, moves)
-  @game = game
+  if @game.slot == slot { @moves.clear() }
+  @game = replay(@turn_start, slot, @moves)
   @wake.clear()
   @skip_hindered_boat()
-  @notice = if moves.is_empty() { none } else { :moves_kept(@before_moves.size) }
+  @notice = if @moves.is_empty() { none } else { :moves_kept(@kept_count()) }
 }
 
-// Makes each move in turn, unless the rules refuse it. Returns the game before each that was made.
-fn carry_over(edit game: Game, moves: [Move]) -> List<(Game, BoatId)> {
-  claim game == after_trying(old game, moves) and result == undo_after_trying(old game, moves)
-  claim are_still_made(result, game)
-
-  var before_moves = List<(Game, BoatId)>()
-  for move in moves {
-    before = copy game
-    game.sail(move.boat, move.to) catch _ { continue }
-    before_moves.push((before, move.boat))
+// Plays the card, and then makes each move in turn, unless the rules refuse it.
+fn replay(start: Game, slot: Slot, moves: [Move]) -> Game {
+  claim succeeds == (master.after_card(start, slot) is not none)
+  claim if succeeds {
+    master.after_card(start, slot) is some(fresh) and result == after_trying(fresh, moves)
   }
 
-  before_moves
+  var game = copy start
+  game.play(slot)
+  for move in moves {
+    game.sail(move.boat, move.to) catch _ { continue }
+  }
+
+  game
 }
 
 // The rule for carrying moves over: each is tried in order, and a refused one changes nothing.
 spec fn after_trying(game: Game, moves: [Move]) -> Game {
+  claim every id: BoatId {
+    result.boats[id] == game.boats[id] or moves.any(move => move.boat == id)
+  }
+
   move = moves.last() else return game
   before = after_trying(game, moves[..moves.size - 1])
   master.after_move(before, move) else before
 }
 
-spec fn undo_after_trying(game: Game, moves: [Move]) -> [(Game, BoatId)] {
-  move = moves.last() else return []
-  before = after_trying(game, moves[..moves.size - 1])
-  earlier = undo_after_trying(game, moves[..moves.size - 1])
-  if before.may_sail(move.boat, move.to) { earlier + [(before, move.boat)] } else { earlier }
+// Forgetting a move that was dropped changes nothing for the others.
+proof fn dropped_move_is_idle(game: Game, moves: [Move], id: BoatId) {
+  require not after_trying(game, moves).boats[id].has_sailed
+  claim after_trying(game, moves.filter(move => move.boat != id)) == after_trying(game, moves)
+
+  if moves.size > 0 { dropped_move_is_idle(game, moves[..moves.size - 1], id) }
+}
+
+// The last move that's kept is the last to change the game.
+proof fn last_kept_move_is_final(game: Game, moves: [Move], at: Int) {
+  spec end = after_trying(game, moves)
+
+  require 0 <= at < moves.size and are_of_different_boats(moves)
+  require end.boats[moves[at].boat].has_sailed and not game.boats[moves[at].boat].has_sailed
+  require every later in at + 1..moves.size { not end.boats[moves[later].boat].has_sailed }
+
+  claim master.after_move(after_trying(game, moves[..at]), moves[at]) == end
+
+  if at + 1 < moves.size { last_kept_move_is_final(game, moves[..moves.size - 1], at) }
 }
 
 spec fn is_unmoved(game: Game, start: Game) -> Bool {
@@ -367,46 +383,65 @@ pub fn App.sail(edit self) {
     identical(@game, old @game)
   }
 
-  // Just the moves that are made can be undone.
-  claim @before_moves
+  // A move that's made goes last, in place of any dropped move of that boat. The others stand.
+  claim @moves
     == if (old self).highlights().has(old @cursor) {
-      old @before_moves + [(old @game, old @boat)]
+      (old @moves).filter(move => move.boat != old @boat)
+        + [Move { boat: old @boat, to: old @cursor }]
     } else {
-      old @before_moves
+      old @moves
     }
 
-  // A move that's made is the last to be carried over, and the earlier ones stand.
-  claim if (old self).highlights().has(old @cursor) {
-    @moves() == (old self).moves() + [Move { boat: old @boat, to: old @cursor }]
-  }
-
-  before = copy @game
   @game.sail(@boat, @cursor) catch refusal {
     @notice = :refusal(refusal.message)
     return
   }
 
-  @before_moves.push((before, @boat))
+  proof if @game.slot is some(slot) and master.after_card(@turn_start, slot) is some(fresh) {
+    dropped_move_is_idle(fresh, @moves, @boat)
+  }
+
+  @moves.retain(move => move.boat != @boat)
+  @moves.push(Move { boat: @boat, to: @cursor })
   @notice = none
   @skip_hindered_boat()
 }
 
-// Takes back the last move, or the card if there's no move.
+// Takes back the last move that's kept, or else the card, and forgets the moves made after it.
 pub fn App.undo(edit self) {
   require @forecast is none
   claim @turn_start == old @turn_start
-  claim if (old @before_moves).last() is some(latest) {
-    (@game, @boat) == latest and old @before_moves == @before_moves + [latest]
+  claim if (old self).last_kept() is some(at) {
+    master.after_move(@game, old @moves[at]) == old @game
+      and @boat == old @moves[at].boat
+      and @moves == (old @moves)[..at]
   } else {
-    @game == @turn_start
+    @game == @turn_start and @moves.is_empty()
   }
 
-  // A move that's taken back is no longer one to carry over.
-  claim @moves() == (old self).moves()[..@before_moves.size]
+  claim @kept_count() == max((old self).kept_count() - 1, 0)
 
-  (game, boat) = @before_moves.pop() else (@turn_start, @boat)
-  @game = game
-  @select_boat(boat)
+  if @game.slot is some(slot) and @last_kept() is some(at) {
+    proof if master.after_card(@turn_start, slot) is some(fresh) {
+      last_kept_move_is_final(fresh, @moves, at)
+    }
+
+    @boat = @moves[at].boat
+    @moves.truncate(at)
+    @game = replay(@turn_start, slot, @moves) catch _ { panic("the card began this turn") }
+  } else {
+    @moves.clear()
+    @game = @turn_start
+  }
+
+  @select_boat(@boat)
+}
+
+// Returns the position of the last remembered move that the selected card allows.
+fn App.last_kept(self) -> Int? {
+  claim (result is none) == (@kept_count() == 0)
+
+  @moves.find_last_where(move => @game.boats[move.boat].has_sailed)
 }
 
 // Only the prover uses this. After any change of card, one undo for each move that was kept and one
@@ -417,9 +452,9 @@ pub fn undo_restores_the_turn(take app: App, slot: Slot) -> Bool {
 
   start = copy app.turn_start
   app.select_card(slot) catch _ { return false }
-  kept = app.before_moves.size
+  kept = app.kept_count()
   for undone in 0..kept {
-    invariant app.before_moves.size == kept - undone
+    invariant app.kept_count() == kept - undone
 
     app.undo()
   }
@@ -437,7 +472,11 @@ pub fn returning_restores_the_moves(take app: App, others: [Slot], slot: Slot) -
   claim result
 
   left = copy app
-  for other in others {
+  for at, other in others {
+    invariant app.game.slot == if at == 0 { slot } else { others[at - 1] }
+    invariant app
+      == App { ..left, game: app.game, boat: app.boat, cursor: app.cursor, notice: app.notice }
+
     app.select_card(other) catch _ { return false }
   }
 
@@ -455,7 +494,7 @@ pub fn App.end_turn(edit self) {
   } else {
     @game.turn == old @game.turn + 1
       and @turn_start == @game
-      and @before_moves.is_empty()
+      and @moves.is_empty()
       and @game.played == old @game.played
       and every side: Side { @game.score(side) == (old @game).score(side) }
       and every id: BoatId { @game.boats[id].square == old @game.boats[id].square }
@@ -479,7 +518,7 @@ fn App.pass_the_turn(edit self) {
   @game.end_turn()
   @old_news.append(lines)
   @turn_start = @game
-  @before_moves.clear()
+  @moves.clear()
   @select_boat(own_boats[0])
 }
 
@@ -538,7 +577,7 @@ pub fn App.advance_master(edit self) {
 }
 
 fn App.take_masters_step(edit self) {
-  proved require @forecast is none
+  proved require @is_masters_turn()
 
   if @game.slot is none {
     plan = master.plan_turn(@game)

@@ -176,7 +176,7 @@ test "changing the card is like selecting it first and trying the same moves by 
   while not app.game.is_over() {
     (start, plan) = (copy app, master.plan_turn(app.game))
     for step in [1, 3] {
-      var changed = copy start, moves = copy plan.moves
+      var changed = copy start
       changed.play_well()
       for change in 1..=4 {
         slot = (plan.slot + step * change) % 4
@@ -184,13 +184,12 @@ test "changing the card is like selecting it first and trying the same moves by 
 
         var by_hand = copy start
         by_hand.select_card(slot)
-        made = by_hand.sail_by_hand(moves)
+        made = by_hand.sail_by_hand(plan.moves)
         kept += made.size
-        dropped += moves.size - made.size
-        moves = made
+        dropped += plan.moves.size - made.size
 
         var undone = copy changed
-        for _ in 0..=moves.size {
+        for _ in 0..=made.size {
           expect undone.game == by_hand.game and undone.log() == by_hand.log()
           undone.undo()
           by_hand.undo()

@@ -184,7 +184,7 @@ fn advice(app: App) -> Text {
   if app.notice is some(notice) {
     return match notice {
       :refusal(reason) => reason
-      :moves_kept(count) => "Moves kept: {count}."
+      :moves_kept(count) => moves_kept_advice(app, count)
     }
   }
 
@@ -208,6 +208,12 @@ fn advice(app: App) -> Text {
   depth = "Depth {app.game.depth(app.cursor)}."
   refusal = app.game.refusal(app.boat, app.cursor) else return "{depth} {prospect(app)}"
   "{depth} {stuck_boat else refusal.message}"
+}
+
+fn moves_kept_advice(app: App, count: Size) -> Text {
+  dropped = app.dropped_boats().map(id => app.game.boats[id].kind.name)
+  if dropped.is_empty() { return "Moves kept: {count}." }
+  "Moves kept: {count}. Not with this card: {dropped.join(", ")}."
 }
 
 // Explains the ? on the boat that's under the cursor, whether or not it's selected or has sailed.

@@ -56,8 +56,9 @@ pub fn draw_second() -> Frame {
       "Cards",
       [
         "Select another card, and this turn's moves are kept, in order, if it",
-        "allows them. Any other boat goes back. u takes back a kept move, and",
-        "the selected card's own number takes back all of your moves.",
+        "allows them. The rest come back with a card that does, unless you sail",
+        "that boat again, or undo (u or Backspace) an earlier move or the card.",
+        "The selected card's own number takes back all of your moves.",
       ],
     ),
     (

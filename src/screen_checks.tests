@@ -333,7 +333,9 @@ fn expect_true_panels(screen: Screen, app: App) {
   if app.notice is some(:refusal(reason)) {
     expect advice == reason
   } else if app.notice is some(:moves_kept(_)) {
-    expect advice == "Moves kept: {game.boats.count(boat => boat.has_sailed)}."
+    names = app.dropped_boats().map(id => ["skiff", "cutter", "barge"][id]).join(", ")
+    dropped = if names.is_empty() { "" } else { " Not with this card: {names}." }
+    expect advice == "Moves kept: {game.boats.count(boat => boat.has_sailed)}.{dropped}"
   } else if app.forecast is some(forecast) {
     expect advice == forecast_advice_line(app, forecast)
   } else if game.is_over() {

@@ -666,7 +666,7 @@ test "a new card that hinders the selected boat selects the next, or leaves the 
   expect player.app.is_masters_turn()
 }
 
-test "a move that the new card doesn't allow is dropped, with its delivery, and then forgotten" {
+test "a move that the new card doesn't allow is dropped, with its delivery, until its card is back" {
   (seed, first, square, second) = each(
     (0, "1", place(3, 5), "4"),   // upwind of ↓↓
     (0, "2", place(1, 2), "3"),   // too far for a breeze
@@ -678,11 +678,12 @@ test "a move that the new card doesn't allow is dropped, with its delivery, and 
   _ = player.press(first)
   player.sail_to(square)
   expect player.squares()[0] == square
-  for key in [second, first] {
-    expect (player.advice(key) == "Moves kept: 0.") == (key == second)
-    _ = idle.press(key)
-    expect player.app.game == idle.app.game and player.app.log() == idle.app.log()
-  }
+  before = copy player.app
+  expect player.advice(second) == "Moves kept: 0. Not with this card: skiff."
+  _ = idle.press(second)
+  expect player.app.game == idle.app.game and player.app.log() == idle.app.log()
+  expect player.advice(first) == "Moves kept: 1."
+  expect player.app.game == before.game and player.app.log() == before.log()
 }
 
 test "a dropped move comes back with its card, and so does its delivery, until it's taken back" {
@@ -795,7 +796,7 @@ fn Player.take_step(edit self, edit model: TurnModel, step: TurnStep) {
 
       @press_and_check("u")
     }
-    :look_ahead => _ = @press("ff2\x1b")
+    :look_ahead => if @press("f").contains("Forecast") { _ = @press("f2\x1b") }
     :end_turn => if model.slot is not none and game.round() < 16 {
       _ = @press("e\r")
       model = TurnModel { start: @app.game }
@@ -1075,6 +1076,7 @@ test "Tab turns to the page about looking ahead, and the rules always open on th
   second = player.press(each("\t", shift_tab))
   for words in [
     "Select another card, and this turn's moves are kept, in order, if it",
+    "The rest come back with a card that does",
     "own number takes back all of your moves.",
     "f shows a forecast",
     "sail to ○, and deliver at ☆",
