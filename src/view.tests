@@ -903,6 +903,15 @@ test "Backspace takes back a move too" {
   expect drawn_on(player.press("1k\r\x7f"), square_at(2, 7), 1) == `\1/`
 }
 
+test "Backspace works as ^H, and Shift-Tab as Esc and Tab" {
+  var player = Player.new(6)
+  expect tide_on(player.checked("1\x08")) == "calm" and player.app.game.slot is none
+  expect sidebar(player.checked("1\x1b\t"), 7).starts_with("▸Barge")
+  forecast = player.checked("f\x1b\t")
+  expect forecast.contains("Forecast") and sidebar(forecast, 6).starts_with("▸Cutter")
+  expect player.press("?\x1b\t").contains("Tab turns back to page 1.")
+}
+
 test "a refusal stays on show until the cursor moves" {
   var player = Player.new()
   expect player.press("\r").contains("Pick a wind card first.")
