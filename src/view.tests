@@ -912,6 +912,38 @@ test "Backspace works as ^H, and Shift-Tab as Esc and Tab" {
   expect player.press("?\x1b\t").contains("Tab turns back to page 1.")
 }
 
+// Gives a test each page and stage of the game in turn, with and without the question about
+// quitting, on a terminal that's large enough and on one that isn't.
+fn at_each_stage() -> Player {
+  var player = Player.new(6)
+  _ = player.press(each("", "1k\r", "1ff4", "1e", "1e\r", "1e\r1\rf", "1e\r".repeat(16)))
+  _ = player.press(each("", "?", "?\t"))
+  if 0 < player.app.game.turn < 32 { _ = player.press(each("", "q")) }
+  _ = player.resize(each(80, 60), 24)
+  player
+}
+
+// Returns the state after these inputs, which arrive apart, and whether the program has quit.
+fn Player.outcome_of(self, inputs: [Str]) -> (App, Bool) {
+  var twin = Player { app: @app, session: ui.Session.new(@size), size: @size }
+  for input in inputs { _ = twin.press(input) }
+  (twin.app, twin.session.has_quit())
+}
+
+test "each form of a key does what its usual form does, at every stage" {
+  player = at_each_stage()
+  for (form, usual) in [
+    ("\x08", "\x7f"),
+    ("\x1b\t", shift_tab),
+    ("\x1bOA", up),
+    ("\x1bOB", "\x1b[B"),
+    ("\x1bOC", "\x1b[C"),
+    ("\x1bOD", "\x1b[D"),
+  ] {
+    expect (form, player.outcome_of([form]) == player.outcome_of([usual])) == (form, true)
+  }
+}
+
 test "a refusal stays on show until the cursor moves" {
   var player = Player.new()
   expect player.press("\r").contains("Pick a wind card first.")
