@@ -21,6 +21,8 @@ also pushes the water out from under someone else.
 | ?, q | Show the rules, or quit. Tab turns the page of rules. |
 | n | Once the game is over, deal the next seed. |
 
+Backspace also works where the terminal sends it as ^H, and Shift-Tab where it sends Esc and Tab together.
+
 A boat hides the depth under it, so the sidebar gives those for each side's skiff, cutter and barge.
 
 While the terminal is too small the game pauses, and only quitting works.

@@ -48,7 +48,7 @@ fn draw_page(app: App, palette: ColorSupport) -> Frame {
 }
 
 fn rules_keys(edit app: App, other_page: Page) {
-  if ui.is_pressed(:tab) or ui.is_pressed(:tab, mods: :shift) { app.page = other_page }
+  if ui.is_pressed(:tab) or is_shift_tab() { app.page = other_page }
   if is_confirmed() or ui.is_pressed(:escape) or ui.is_pressed(:char('?')) { app.page = :lagoon }
 }
 
@@ -90,6 +90,16 @@ fn put_centered(edit frame: Frame, screen: Frame) {
 
 fn is_confirmed() -> Bool { ui.is_pressed(:enter) or ui.is_pressed(:char(' ')) }
 
+// The Linux console sends Shift-Tab as Esc and Tab, which reads as Alt-Tab.
+fn is_shift_tab() -> Bool {
+  ui.is_pressed(:tab, mods: :shift) or ui.is_pressed(:tab, mods: :alt)
+}
+
+// Some terminals send Backspace as byte 0x08, which reads as Ctrl-H.
+fn is_backspace() -> Bool {
+  ui.is_pressed(:backspace) or ui.is_pressed(:char('h'), mods: :ctrl)
+}
+
 fn is_card_pressed(slot: Slot) -> Bool { ui.is_pressed(:char(Char(u8('1' + slot)))) }
 
 fn players_keys(edit app: App) {
@@ -100,7 +110,7 @@ fn players_keys(edit app: App) {
   }
 
   aiming_keys(edit app)
-  if ui.is_pressed(:char('u')) or ui.is_pressed(:backspace) { app.undo() }
+  if ui.is_pressed(:char('u')) or is_backspace() { app.undo() }
   if ui.is_pressed(:char('e')) { app.end_turn() }
   if ui.is_pressed(:char('f')) { app.open_forecast() }
   if is_confirmed() {
@@ -126,7 +136,7 @@ fn aiming_keys(edit app: App) {
   }
 
   if ui.is_pressed(:tab) { app.cycle_boat(1) }
-  if ui.is_pressed(:tab, mods: :shift) { app.cycle_boat(-1) }
+  if is_shift_tab() { app.cycle_boat(-1) }
   if ui.is_pressed(:char('s')) { app.seek_delivery() }
 }
 
