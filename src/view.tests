@@ -855,6 +855,25 @@ test "a boat that the new card grounds or strands where it began loses its move,
   expect player.squares()[id] == start and not player.app.game.boats[id].has_sailed
 }
 
+test "a boat that can reach no square but its own is hemmed in, and Enter keeps it there" {
+  var player = Player.new(18)
+  expect sidebar(player.checked("1"), 7).ends_with("range 3")
+  expect sidebar(player.checked("f2"), 7).ends_with("hemmed in")
+  _ = player.press("\re\r")
+  for card in 1..=4 {
+    expect sidebar(player.checked("{card}"), 7).contains("hemmed in")
+  }
+
+  screen = player.checked(shift_tab)
+  expect sidebar(screen, 5).contains("range 4") and sidebar(screen, 6).contains("range 3")
+  expect player.app.boat == 2
+  expect sailed(player.checked("\r"))[2] and player.squares()[2] == place(2, 5)
+
+  // It still comes after the cutter.
+  player.press_and_check("u\t\r\r")
+  expect player.app.boat == 2 and not player.app.has_finished_sailing()
+}
+
 test "f does nothing once the game is over" {
   var player = Player.new()
   screen = player.press("1e\r".repeat(16))
