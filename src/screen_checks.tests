@@ -205,6 +205,20 @@ fn flood_line(game: Game) -> Text {
   if shore.is_empty() { "Level water" } else { "High in the {shore}" }
 }
 
+// Every range pays for one step, even a tack, so a boat can leave just if it can take a first step.
+fn has_way_out(game: Game, from: Square, draft: Int, card: Card) -> Bool {
+  for to in 0..99 {
+    (dx, dy) = (to % 11 - from % 11, to / 11 - from / 11)
+    if max(dx.abs(), dy.abs()) != 1 or (-dx, -dy) == (card.direction.dx, card.direction.dy) {
+      continue
+    }
+
+    if game.depth(to) >= draft and game.boats.all(boat => boat.square != to) { return true }
+  }
+
+  false
+}
+
 fn boat_line(app: App, game: Game, id: BoatId) -> Text {
   boat = game.boats[id]
   (name, draft, speed) = [("Skiff", 1, 3), ("Cutter", 2, 2), ("Barge", 3, 1)][id % 3]
@@ -215,7 +229,8 @@ fn boat_line(app: App, game: Game, id: BoatId) -> Text {
   } else if boat.has_sailed {
     " sailed"
   } else if boat.side == game.mover() and game.played.get(game.turn) is some(card) {
-    " range {speed + arrows(card).char_count()}"
+    range = speed + arrows(card).char_count()
+    if has_way_out(game, boat.square, draft, card) { " range {range}" } else { " hemmed in" }
   } else {
     ""
   }

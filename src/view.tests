@@ -874,6 +874,24 @@ test "a boat that can reach no square but its own is hemmed in, and Enter keeps 
   expect player.app.boat == 2 and not player.app.has_finished_sailing()
 }
 
+test "a row shows a range just if its boat has a way out, for either side and in a forecast" {
+  set_time_limit(120s)
+  var hemmed_in = Set<Text>()
+  for seed in [18, 21, 22] {
+    var player = Player.new(u64(seed))
+    while player.app.game.round() < 16 {
+      if player.checked("1").contains("hemmed in") { hemmed_in.add("player") }
+      if player.checked("f2").contains("hemmed in") { hemmed_in.add("forecast") }
+      _ = player.press("\re")
+      player.wait(card_pause)
+      if player.checked("").contains("hemmed in") { hemmed_in.add("master") }
+      _ = player.press("\r")
+    }
+  }
+
+  expect hemmed_in.keys().sorted() == ["forecast", "master", "player"]
+}
+
 test "f does nothing once the game is over" {
   var player = Player.new()
   screen = player.press("1e\r".repeat(16))
