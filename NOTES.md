@@ -19,7 +19,7 @@ None.
     as shown.
 12. Looking ahead changes nothing in the game, and tells nothing of undrawn cards.
 13. If I end my turn before round 16 with a boat afloat, unstranded and unmarked, then whatever the
-    master plays, a card that I kept leaves it free to sail.
+    master plays, a card that I kept leaves it afloat and unstranded. It may still be hemmed in.
 14. However many cards I try, only the one that I end my turn with is spent and stays in the tide.
 15. After any change of card, pressing u often enough brings back the game as it was when my turn
     began.

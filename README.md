@@ -41,7 +41,8 @@ hands are face up. The higher score wins.
   wind and 3 for a gale.
 - **Sailing.** A boat's range is its speed plus that force. A step in any of eight directions costs
   1, or 2 diagonally against the wind. None goes straight into the wind, through another boat, or
-  through water that's too shallow.
+  through water that's too shallow. If a boat can reach no square but its own, its row says "hemmed in"
+  in place of its range, in a forecast too. Enter still keeps it where it is.
 - **Tide.** Each of the last three cards raises the water by its force at the shore that it points
   to, lowers it as much at the other, and slopes evenly in between. The sum is rounded to the nearest
   whole number, with halves away from zero, and added to the square's depth in a calm.
@@ -94,7 +95,9 @@ or clear the way.
 **The ? mark** saves trying every pair. On the ordinary chart it shows where a boat could be stuck next
 turn: the master holds a card after which none of the three cards that you keep would leave it afloat
 there. It goes wherever ! can, but ! comes first, and a boat that's aground or stranded now shows no ?.
-With the cursor on a ?, the advice names the first such card in the master's hand.
+With the cursor on a ?, the advice names the first such card in the master's hand. Having no mark
+promises that one of your cards will keep the boat afloat and unstranded, and no more. It may still be
+hemmed in.
 
 ## What's proved
 These hold for both sides alike.
@@ -137,7 +140,9 @@ These are about what the game works out for you. Drawing it is only tested.
 - **The ? mark** follows the rule in "Looking ahead", and names the first such card. If you end your
   turn before round 16 with a boat afloat, unstranded and with no ! or ?, then whatever the master
   does, a card that you kept leaves it afloat and unstranded. Shallows, other boats or the wind may
-  still leave it nowhere to go.
+  still leave it hemmed in.
+- **A boat is hemmed in** just when it's afloat, unstranded and yet to sail under its side's card, and
+  the sailing rule allows it no other square.
 - **The forecast** opens just when you've selected a card before round 16, on the master's first card
   and with none of yours. If you end your turn and the cards are played as forecast, the tide and your
   boats are as forecast, wherever the master sails. It moves no boat, and its tide and boats don't

@@ -202,7 +202,8 @@ pub fn danger_comes_true(app: App, id: BoatId, answer: Slot) -> Bool {
 }
 
 // If the turn ends with a boat afloat, unstranded and unmarked, then whatever card the master plays
-// and wherever it sails, a card that the player kept leaves that boat free to sail.
+// and wherever it sails, a card that the player kept leaves that boat afloat and unstranded. It may
+// still be hemmed in.
 pub proof fn unmarked_boat_can_sail(app: App, id: BoatId, answer: Slot, moves: [Move]) {
   require app.is_players_turn() and app.game.slot is not none and id < 3
   require app.game.round() < 16 and app.forecast is none

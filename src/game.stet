@@ -307,6 +307,15 @@ pub fn Game.destinations(self, id: BoatId) -> List<Square> {
   passage.destinations()
 }
 
+// Returns true if nothing hinders this boat, and yet it can reach no square but its own.
+pub fn Game.is_hemmed_in(self, id: BoatId) -> Bool {
+  claim result
+    == (@hindrance(id) is none
+      and every square: Square { square == @boats[id].square or not @may_sail(id, square) })
+
+  @hindrance(id) is none and @destinations(id).all(square => square == @boats[id].square)
+}
+
 // Returns the squares of a cheapest route, or none if the move isn't allowed.
 pub fn Game.route(self, id: BoatId, to: Square) -> List<Square>? {
   claim (result is not none) == @may_sail(id, to)

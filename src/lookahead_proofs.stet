@@ -81,7 +81,7 @@ proof fn boat_fares_alike(game: Game, other: Game, slot: Slot, id: BoatId) {
   claim next_turn(game, slot).boats[id] == next_turn(other, slot).boats[id]
 }
 
-// A boat that's under neither threat is free to sail with some card that the player kept.
+// A boat that's under neither threat is afloat and unstranded with a card that the player kept.
 pub proof fn unthreatened_boat_can_sail(game: Game, id: BoatId, answer: Slot, moves: [Move]) {
   require is_possible(game) and id < 3 and game.boats[id].stranded_turns == 0
   require game.stranding_threat(game.boats[id], game.boats[id].square) is none

@@ -176,6 +176,7 @@ fn condition(game: Game, id: BoatId) -> (Text, Style) {
   if boat.stranded_turns > 0 { return ("stranded {boat.stranded_turns}", alarm) }
   if not game.is_afloat(id) { return ("aground", alarm) }
   if boat.has_sailed { return ("sailed", muted) }
+  if game.is_hemmed_in(id) { return ("hemmed in", caution) }
   passage = game.passage(id) else return ("", plain)
   ("range {passage.range}", plain)
 }

@@ -62,21 +62,14 @@ pub fn draw_second() -> Frame {
       ],
     ),
     (
-      "f",
+      "Ahead",
       [
         "Once you've selected a card, f shows a forecast: the lagoon if you",
-        "ended your turn now and the master played its first card. Each",
-        "further f tries its next card, which is shown in [ ].",
+        "ended your turn now and the master played the card in [ ]. f tries its",
+        "next. 1 to 4 add or remove your next card, but not the face-down one,",
+        "which isn't drawn yet. Your boat could sail to ○, and deliver at ☆.",
+        "The master's boats will really move, and may block a ○ or clear a way.",
         "Esc, Enter or Space closes the forecast, and all is as you left it.",
-      ],
-    ),
-    (
-      "1-4",
-      [
-        "In the forecast, add your next card, or remove it again. The card",
-        "that you're playing now will have been replaced, so it's face down.",
-        "The selected boat could then sail to ○, and deliver at ☆. But the",
-        "master's boats will really move, and may block a ○ or clear the way.",
       ],
     ),
     (
@@ -85,6 +78,8 @@ pub fn draw_second() -> Frame {
         "A boat could be stuck next turn where it or its square shows ?: the",
         "master holds a card after which none of the three that you keep",
         "would float it there. Put the cursor on the ? to see which card.",
+        "With no mark, some card keeps it afloat and unstranded, and no more.",
+        "Its row may still say \"hemmed in\": it can reach no square but its own.",
       ],
     ),
     (

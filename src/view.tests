@@ -515,7 +515,7 @@ fn can_sail_after(take app: App, id: BoatId, answer: Slot) -> Bool {
 }
 
 // The boats stay put here, so they're often aground or stranded.
-test "a boat that's afloat and unmarked can sail next turn, whatever the master plays" {
+test "a boat that's afloat and unmarked can be kept afloat and unstranded, whatever the master plays" {
   var player = Player.new(u64(each(0, 1, 2, 13, 21, 22))), checked = 0
   while player.app.game.round() < 16 {
     for slot in [3, 2, 1, 0] {
@@ -864,7 +864,8 @@ test "a boat that can reach no square but its own is hemmed in, and Enter keeps 
     expect sidebar(player.checked("{card}"), 7).contains("hemmed in")
   }
 
-  screen = player.checked(shift_tab)
+  // One of those cards hindered the skiff, which left the cutter selected.
+  screen = player.checked("\t")
   expect sidebar(screen, 5).contains("range 4") and sidebar(screen, 6).contains("range 3")
   expect player.app.boat == 2
   expect sailed(player.checked("\r"))[2] and player.squares()[2] == place(2, 5)
@@ -1159,6 +1160,8 @@ test "Tab turns to the page about looking ahead, and the rules always open on th
     "f shows a forecast",
     "sail to ○, and deliver at ☆",
     "shows ?",
+    "afloat and unstranded, and no more.",
+    `"hemmed in": it can reach no square but its own.`,
     "next ★",
     "in order.",
   ] {
