@@ -77,6 +77,13 @@ fn first_card_on(term: Str, more_keys: Str = "") -> Frame {
   pane.frame(0)
 }
 
+test "^H, Esc with a quick key and Esc with Tab all work, whatever TERM is" {
+  term = each("xterm-256color", "linux", "vt220")
+  screen = first_card_on(term, more_keys: "\r\x08f\x1b2\x1b\t").text()
+  expect screen.contains("┃ Breeze ↑  ┃") and screen.contains("▸Barge")
+  expect not screen.contains("Forecast") and not screen.contains("sailed")
+}
+
 test "with 16 colors the depths can be read, and destinations stand out" {
   hues = screen_checks.hues_of_squares(first_card_on("xterm"))
   var app = App.new(6)

@@ -982,6 +982,14 @@ test "each form of a key does what its usual form does, at every stage" {
   }
 }
 
+test "Esc and a quick digit close the forecast or the question, and select a card" {
+  var player = Player.new(6)
+  screen = player.checked("1f\x1b2")
+  expect not screen.contains("Forecast") and screen.contains("┃ Breeze ↑  ┃")
+  expect player.press("1e\rq").contains("Abandon")
+  expect player.checked("\x1b1").contains("┃ Breeze ←  ┃") and not player.app.is_asking_to_quit
+}
+
 test "a refusal stays on show until the cursor moves" {
   var player = Player.new()
   expect player.press("\r").contains("Pick a wind card first.")
