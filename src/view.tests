@@ -990,6 +990,21 @@ test "Esc and a quick digit close the forecast or the question, and select a car
   expect player.checked("\x1b1").contains("┃ Breeze ←  ┃") and not player.app.is_asking_to_quit
 }
 
+// Every key that the game has a use for.
+fn game_keys() -> List<Text> {
+  typed = "1234hjklsfuenqy? \r\t\x7f\x08\x1b".char_list().map(char => "{char}")
+  typed + [up, "\x1b[B", "\x1b[C", "\x1b[D", shift_tab, "\x1b\t"]
+}
+
+test "Esc and any key but Tab do the same together as apart, at every stage" {
+  set_time_limit(120s)
+  player = at_each_stage()
+  for key in game_keys().filter(key => key != "\t") {
+    expect (key, player.outcome_of(["\x1b{key}"]) == player.outcome_of(["\x1b", key]))
+      == (key, true)
+  }
+}
+
 test "a refusal stays on show until the cursor moves" {
   var player = Player.new()
   expect player.press("\r").contains("Pick a wind card first.")
