@@ -1,7 +1,9 @@
 # Notes
 
 ## Open questions
-None.
+- Should Esc and a quick ?, Enter, Space, Backspace or arrow act as both keys? The ticket asks that only
+  for letters and digits, but these were lost in the same way, so for now they do, as does Alt with
+  one. Esc together with a key that the game doesn't use still does nothing.
 
 ## What must always hold
 1. A boat moves only through squares at least as deep as it needs, and never straight into the wind.

@@ -21,7 +21,8 @@ also pushes the water out from under someone else.
 | ?, q | Show the rules, or quit. Tab turns the page of rules. |
 | n | Once the game is over, deal the next seed. |
 
-Backspace also works where the terminal sends it as ^H, and Shift-Tab where it sends Esc and Tab together.
+Backspace also works where the terminal sends it as ^H. Esc and Tab together are always Shift-Tab. Esc
+followed at once by any other of these keys acts as Esc and then that key, and so does Alt with it.
 
 A boat hides the depth under it, so the sidebar gives those for each side's skiff, cutter and barge.
 

@@ -87,6 +87,7 @@ pub fn draw_second() -> Frame {
       [
         "s moves the cursor to the selected boat's next ★, or ☆ in a forecast.",
         "The sidebar gives the depths under each side's three boats, in order.",
+        "Esc and a quick second key both act, but Esc with Tab is Shift-Tab.",
       ],
     ),
   ]

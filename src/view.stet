@@ -1,9 +1,9 @@
 // What the screen shows, and what each key does.
 import colors { ColorSupport }
 import extra/term_ui as ui
-import extra/tui { Frame, Key, Style }
+import extra/tui { Frame, Run, Style }
 import ./app { App, Page }
-import ./cards { Slot }
+import ./keys { Key }
 import ./panels
 import ./rules_page
 
@@ -11,31 +11,37 @@ import ./rules_page
 const card_pause = 900ms
 const step_pause = 140ms
 
-table Arrow | key: Key | letter: Char | dx: Int | dy: Int {
-  left      | :left    | 'h'          | -1      | 0
-  down      | :down    | 'j'          | 0       | 1
-  up        | :up      | 'k'          | 0       | -1
-  right     | :right   | 'l'          | 1       | 0
-}
-
 // This runs again after every key or timer, so change the state only inside a handler.
 //
 // `size` is the terminal's columns and rows just now. `ui.with_size` wouldn't do, since a timer
 // that falls due along with a resize still sees the old size there.
 pub fn show(edit app: App, size: (Int, Int), palette: ColorSupport) {
   ui.canvas((edit frame) => put_centered(edit frame, draw_page(app, palette)))
-  match app.page {
-    _ if app.is_asking_to_quit => quit_dialog(edit app)
-    // With no room to show the game, it has no keys and no timers.
-    _ if not has_room(size) => {}
-    :lagoon => lagoon(edit app)
-    :rules => rules_keys(edit app, other_page: :more_rules)
-    :more_rules => rules_keys(edit app, other_page: :rules)
-  }
+  ui.intercept_keys(event => {
+    pressed = keys.pressed(event)
+    for key in pressed { press(edit app, key, size) }
+    not pressed.is_empty()
+  })
 
-  if ui.is_pressed(:char('q')) {
-    has_game_to_lose = app.game.turn > 0 and not app.game.is_over()
-    if has_game_to_lose { app.is_asking_to_quit = true } else { ui.quit() }
+  if app.is_asking_to_quit {
+    quit_dialog()
+  } else if has_room(size) and app.page is :lagoon and app.is_masters_turn() {
+    masters_turn(edit app)
+  }
+}
+
+fn press(edit app: App, key: Key, size: (Int, Int)) {
+  match app.page {
+    _ if app.is_asking_to_quit => question_key(edit app, key)
+    _ if key is :quit => {
+      has_game_to_lose = app.game.turn > 0 and not app.game.is_over()
+      if has_game_to_lose { app.is_asking_to_quit = true } else { ui.quit() }
+    }
+    // With no room to show the game, it has no other keys.
+    _ if not has_room(size) => {}
+    :lagoon => lagoon_key(edit app, key)
+    :rules => rules_key(edit app, key, other_page: :more_rules)
+    :more_rules => rules_key(edit app, key, other_page: :rules)
   }
 }
 
@@ -47,33 +53,39 @@ fn draw_page(app: App, palette: ColorSupport) -> Frame {
   }
 }
 
-fn rules_keys(edit app: App, other_page: Page) {
-  if ui.is_pressed(:tab) or is_shift_tab() { app.page = other_page }
-  if is_confirmed() or ui.is_pressed(:escape) or ui.is_pressed(:char('?')) { app.page = :lagoon }
+fn rules_key(edit app: App, key: Key, other_page: Page) {
+  if key is :tab(_) { app.page = other_page }
+  if key is :confirm | :escape | :rules { app.page = :lagoon }
 }
 
-fn lagoon(edit app: App) {
-  if app.forecast is not none {
-    forecast_keys(edit app)
+fn lagoon_key(edit app: App, key: Key) {
+  if key is :rules {
+    app.page = :rules
+  } else if app.forecast is not none {
+    forecast_key(edit app, key)
   } else if app.is_players_turn() {
-    players_keys(edit app)
+    players_key(edit app, key)
   } else if app.is_masters_turn() {
-    masters_turn(edit app)
-  } else if ui.is_pressed(:char('n')) {
+    if key is :confirm { app.finish_masters_turn() }
+  } else if key is :n {
     app = App.new(app.seed +% 1)
   }
-
-  if ui.is_pressed(:char('?')) { app.page = :rules }
 }
 
-fn quit_dialog(edit app: App) {
-  ui.dialog("quit", "Abandon this game?", width: :fixed(36), () => {
-    if ui.is_pressed(:char('y'), help: "quit") { ui.quit() }
-    if ui.is_pressed(:char('n'), help: "keep playing") or ui.is_pressed(:escape) {
-      app.is_asking_to_quit = false
-    }
+fn question_key(edit app: App, key: Key) {
+  if key is :y { ui.quit() }
+  if key is :n | :escape { app.is_asking_to_quit = false }
+}
 
-    ui.key_help()
+fn quit_dialog() {
+  muted = Style { dim: true }
+  ui.dialog("quit", "Abandon this game?", width: :fixed(36), () => {
+    ui.styled_text([
+      Run { text: "y " },
+      Run { text: "quit", style: muted },
+      Run { text: "  n " },
+      Run { text: "keep playing", style: muted },
+    ])
   })
 }
 
@@ -88,56 +100,33 @@ fn put_centered(edit frame: Frame, screen: Frame) {
   }
 }
 
-fn is_confirmed() -> Bool { ui.is_pressed(:enter) or ui.is_pressed(:char(' ')) }
-
-// The Linux console sends Shift-Tab as Esc and Tab, which reads as Alt-Tab.
-fn is_shift_tab() -> Bool {
-  ui.is_pressed(:tab, mods: :shift) or ui.is_pressed(:tab, mods: :alt)
-}
-
-// Some terminals send Backspace as byte 0x08, which reads as Ctrl-H.
-fn is_backspace() -> Bool {
-  ui.is_pressed(:backspace) or ui.is_pressed(:char('h'), mods: :ctrl)
-}
-
-fn is_card_pressed(slot: Slot) -> Bool { ui.is_pressed(:char(Char(u8('1' + slot)))) }
-
-fn players_keys(edit app: App) {
-  for slot in 0..cards.hand_size {
-    if is_card_pressed(slot) {
-      app.select_card(slot) catch _ { panic("any card can begin a turn") }
-    }
-  }
-
-  aiming_keys(edit app)
-  if ui.is_pressed(:char('u')) or is_backspace() { app.undo() }
-  if ui.is_pressed(:char('e')) { app.end_turn() }
-  if ui.is_pressed(:char('f')) { app.open_forecast() }
-  if is_confirmed() {
-    if app.has_finished_sailing() { app.end_turn() } else { app.sail() }
+fn players_key(edit app: App, key: Key) {
+  match key {
+    :card(slot) => app.select_card(slot) catch _ { panic("any card can begin a turn") }
+    :undo => app.undo()
+    :end_turn => app.end_turn()
+    :forecast => app.open_forecast()
+    :confirm => if app.has_finished_sailing() { app.end_turn() } else { app.sail() }
+    else => aiming_key(edit app, key)
   }
 }
 
-fn forecast_keys(edit app: App) {
-  for slot in 0..cards.hand_size {
-    if is_card_pressed(slot) { app.toggle_next_card(slot) }
+fn forecast_key(edit app: App, key: Key) {
+  match key {
+    :card(slot) => app.toggle_next_card(slot)
+    :forecast => app.try_next_answer()
+    :confirm | :escape => app.close_forecast()
+    else => aiming_key(edit app, key)
   }
-
-  aiming_keys(edit app)
-  if ui.is_pressed(:char('f')) { app.try_next_answer() }
-  if is_confirmed() or ui.is_pressed(:escape) { app.close_forecast() }
 }
 
-fn aiming_keys(edit app: App) {
-  for arrow in Arrow.all {
-    if ui.is_pressed(arrow.key) or ui.is_pressed(:char(arrow.letter)) {
-      app.move_cursor(arrow.dx, arrow.dy)
-    }
+fn aiming_key(edit app: App, key: Key) {
+  match key {
+    :arrow(dx, dy) => app.move_cursor(dx, dy)
+    :tab(step) => app.cycle_boat(step)
+    :seek => app.seek_delivery()
+    else => {}
   }
-
-  if ui.is_pressed(:tab) { app.cycle_boat(1) }
-  if is_shift_tab() { app.cycle_boat(-1) }
-  if ui.is_pressed(:char('s')) { app.seek_delivery() }
 }
 
 fn masters_turn(edit app: App) {
@@ -147,5 +136,5 @@ fn masters_turn(edit app: App) {
     ui.every("card", card_pause)
   }
 
-  if is_due { app.advance_master() } else if is_confirmed() { app.finish_masters_turn() }
+  if is_due { app.advance_master() }
 }

@@ -1,5 +1,6 @@
 // A Session runs the view with no terminal.
 import extra/tui { Color, Frame }
+import ./cards { Slot }
 import ./chart { Square, square_at }
 import ./fleet { BoatId, Side }
 import ./game { Game }
@@ -1187,6 +1188,7 @@ test "Tab turns to the page about looking ahead, and the rules always open on th
     `"hemmed in": it can reach no square but its own.`,
     "next ★",
     "in order.",
+    "Esc with Tab is Shift-Tab.",
   ] {
     expect second.contains(words)
   }
@@ -1313,8 +1315,13 @@ test "whatever keys are pressed, the screen is true" (seed: u64, choices: List<u
   var player = Player.new(seed)
   _ = player.look()
   for choice in choices.first_items(60) {
-    events = player.session.active_events()
-    player.session.send_event(events[choice % events.size])
+    inputs: List<Text> = if player.app.is_asking_to_quit {
+      ["y", "n", "\x1b", "\t"]
+    } else {
+      game_keys()
+    }
+
+    player.session.send_keys(inputs[choice % inputs.size])
     frame = player.look()
     if player.session.has_quit() { return }
     if player.app.page is :lagoon and not player.app.is_asking_to_quit {
