@@ -1024,6 +1024,19 @@ test "Enter ends the turn after the last boat, and the master takes its time" {
   expect not player.press("1").contains("~~~")
 }
 
+test "taking back the card brings back the wake, which is only of the master's latest turn" {
+  var player = Player.new(6)
+  wake = [(8, 1), (7, 2), (9, 2), (10, 5), (9, 6), (7, 8), (9, 8), (8, 9)].map(
+    ((column, row)) => place(column, row)
+  )
+  expect marked(player.checked("1e\r"), "~~~") == wake
+  expect marked(player.checked("1"), "~~~").is_empty()
+  expect marked(player.checked("2u"), "~~~") == wake
+  expect marked(player.checked("1e"), "~~~").is_empty()
+  next = marked(player.checked("\r"), "~~~")
+  expect next.size == 12 and wake.filter(square => next.has(square)) == [place(7, 8)]
+}
+
 test "the player's keys do nothing in the master's turn, apart from hurrying it" {
   var player = Player.new(), patient = Player.new()
   _ = player.press("3e1uk\teu\r")
