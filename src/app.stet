@@ -69,6 +69,12 @@ pub type App {
   claim are_of_different_boats(@moves)
   // The master's wake is hidden under the player's card.
   claim if @game.turn % 2 == 0 and @game.slot is not none { @wake.is_empty() }
+  // Nothing that the player does in a turn touches what the earlier turns left to be shown.
+  claim every method {
+    if old @game.turn % 2 == 0 and @game.turn == old @game.turn {
+      (@wake, @old_news) == (old @wake, old @old_news)
+    }
+  }
   // The player can only select their own boats.
   claim @game.boats[@boat].side is :player
   claim every move in @moves { move.boat < 3 }

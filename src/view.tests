@@ -831,6 +831,19 @@ test "a turn remembers just the moves that weren't taken back or replaced" (
   }
 }
 
+test "whatever I do in a turn, u brings back the whole screen that it began with" (
+  seed: u64,
+  steps: List<TurnStep>,
+) {
+  set_time_limit(120s)
+  var player = Player.new(seed)
+  screen = player.press("1e\r")
+  var model = TurnModel { start: player.app.game }
+  for step in steps.filter(step => step is not :end_turn) { player.take_step(edit model, step) }
+  _ = player.press("uuuu")
+  expect player.press(shift_tab.repeat(player.app.boat)) == screen
+}
+
 test "a move onto a square that another boat left is kept only if that boat's is" {
   (barge, are_kept) = each((place(1, 6), true), (place(1, 2), false))
   var player = Player.new()
