@@ -23,8 +23,7 @@
 13. If I end my turn before round 16 with a boat afloat, unstranded and unmarked, then whatever the
     master plays, a card that I kept leaves it afloat and unstranded. It may still be hemmed in.
 14. However many cards I try, only the one that I end my turn with is spent and stays in the tide.
-15. After any change of card, pressing u often enough brings back the game as it was when my turn
-    began.
+15. Pressing u often enough brings back the game as it was when my turn began, wake included.
 16. If I only select other cards, never one twice running, and then return to the card that I had, my
     boats, cargo, score and undo are as I left them.
 17. A move that I took back or replaced, or made in an earlier turn, never comes back.

@@ -26,6 +26,9 @@ followed at once by any other of these keys acts as Esc and then that key, and s
 
 A boat hides the depth under it, so the sidebar gives those for each side's skiff, cutter and barge.
 
+~~~ is the master's wake, where its boats sailed in its latest turn. It's hidden while you have a card
+selected, and is back if you take the card back.
+
 While the terminal is too small the game pauses, and only quitting works.
 
 ## Rules
@@ -161,12 +164,15 @@ These are about what the game works out for you. Drawing it is only tested.
   twice running, and then return to yours, your boats, cargo, score and undo are as you left them.
 - **Undo** takes back your last kept move, or the card if there's none. It never goes back to a card that
   you tried before, or to an earlier turn. After any change of card, undoing each kept move and then
-  the card brings back the game as it was when your turn began.
+  the card brings back the game as it was when your turn began, wake included. When the wake is shown is
+  only tested.
 
 ## What's only tested
-No proof reaches the screen or the keys. Tests compare each square, the sidebar, the hand and the
-advice with the game, at every step of whole games, for every pair of cards in their forecasts, and
-after random keys. Others cover each key, that none of them acts for the master or while the terminal
-is too small, that a stranding goes when its card is taken back, the log, the verdict and its box, the
-pages of rules, the chart in 16 colors, and that the master beats a careless player. Nothing is proved
-about how well it plays before its last turn. A script plays a whole game through the built program.
+No proof reaches the screen or the keys. Tests compare each square, the sidebar, the hand and the advice
+with the game, at every step of whole games, for every pair of cards in their forecasts, and after
+random keys. Random turns are compared with a plain model of the remembered moves. Others cover each
+key, in each of its forms and straight after Esc, that none of them acts for the master or while the
+terminal is too small, that a stranding goes when its card is taken back, the log, the verdict and its
+box, the pages of rules, the chart in 16 colors, and that the master beats a careless player. Nothing is
+proved about how well it plays before its last turn. A script plays a whole game through the built
+program.

@@ -67,8 +67,6 @@ pub type App {
     master.after_card(@turn_start, slot) is some(fresh) and @game == after_trying(fresh, @moves)
   }
   claim are_of_different_boats(@moves)
-  // The master's wake is hidden under the player's card.
-  claim if @game.turn % 2 == 0 and @game.slot is not none { @wake.is_empty() }
   // Nothing that the player does in a turn touches what the earlier turns left to be shown.
   claim every method {
     if old @game.turn % 2 == 0 and @game.turn == old @game.turn {
@@ -274,7 +272,6 @@ pub fn App.select_card(edit self, slot: Slot) {
 
   if @game.slot == slot { @moves.clear() }
   @game = replay(@turn_start, slot, @moves)
-  @wake.clear()
   @skip_hindered_boat()
   @notice = if @moves.is_empty() { none } else { :moves_kept(@kept_count()) }
 }
@@ -452,12 +449,12 @@ fn App.last_kept(self) -> Int? {
 }
 
 // Only the prover uses this. After any change of card, one undo for each move that was kept and one
-// for the card bring back the game as it was when the turn began.
+// for the card bring back the game and the wake as they were when the turn began.
 pub fn undo_restores_the_turn(take app: App, slot: Slot) -> Bool {
   require app.is_players_turn() and app.forecast is none
   claim result
 
-  start = copy app.turn_start
+  start = (copy app.turn_start, copy app.wake)
   app.select_card(slot) catch _ { return false }
   kept = app.kept_count()
   for undone in 0..kept {
@@ -467,7 +464,7 @@ pub fn undo_restores_the_turn(take app: App, slot: Slot) -> Bool {
   }
 
   app.undo()
-  app.game == start
+  (app.game, app.wake) == start
 }
 
 // Only the prover uses this. Looking at other cards costs nothing: back at the card that the player
@@ -502,6 +499,7 @@ pub fn App.end_turn(edit self) {
     @game.turn == old @game.turn + 1
       and @turn_start == @game
       and @moves.is_empty()
+      and (old @game.turn % 2 == 1 or @wake.is_empty())
       and @game.played == old @game.played
       and every side: Side { @game.score(side) == (old @game).score(side) }
       and every id: BoatId { @game.boats[id].square == old @game.boats[id].square }
@@ -526,6 +524,7 @@ fn App.pass_the_turn(edit self) {
   @old_news.append(lines)
   @turn_start = @game
   @moves.clear()
+  if @is_masters_turn() { @wake.clear() }
   @select_boat(own_boats[0])
 }
 
@@ -610,6 +609,11 @@ pub fn App.finish_masters_turn(edit self) {
 
 pub fn App.has_master_set_sail(self) -> Bool {
   @voyage is not none or @game.boats.any(boat => boat.has_sailed)
+}
+
+// The wake is hidden while the player has a card selected.
+pub fn App.shows_wake(self, square: Square) -> Bool {
+  @wake.has(square) and (@game.slot is none or @is_masters_turn())
 }
 
 // Returns where to draw a boat.

@@ -82,7 +82,7 @@ fn ground_cell(app: App, game: Game, square: Square, palette: ColorSupport) -> C
   }
 
   Cell {
-    top: if app.wake.has(square) { "~~~" } else { "   " },
+    top: if app.shows_wake(square) { "~~~" } else { "   " },
     bottom: "{depth}".pad_start(2) + " ",
     style: water_style(palette, depth),
   }

@@ -43,6 +43,7 @@ pub fn draw_first() -> Frame {
       [
         "Numbers are depths, and ░ is mud. A boat sails to ·, and delivers at",
         "★. If it or its square shows !, the master's gale could strand it.",
+        "With no card selected, ~~~ is the wake where the master last sailed.",
       ],
     ),
   ]

@@ -128,7 +128,8 @@ fn ground_lines(app: App, game: Game, square: Square) -> (Text, Text) {
   if chart.seabed(square) is none { return ("♣ ♣", " ♣ ") }
   depth = game.depth(square)
   if depth == 0 { return ("░░░", "░░░") }
-  (if app.wake.has(square) { "~~~" } else { "   " }, "{depth} ".pad_start(3))
+  has_card = app.is_players_turn() and app.game.slot is not none
+  (if app.wake.has(square) and not has_card { "~~~" } else { "   " }, "{depth} ".pad_start(3))
 }
 
 fn destination_mark(app: App, square: Square, route: [Square]) -> Text {

@@ -1196,6 +1196,7 @@ test "the page of rules has README.md's numbers" {
   expect page.contains(`\3/ Barge   needs depth 3, has speed 1, earns 5 points`)
   expect page.contains("in 16 rounds") and page.contains("for 2 turns")
   expect page.contains("in the half that the gale blows away from")
+  expect page.contains("~~~ is the wake where the master last sailed.")
 }
 
 test "Tab turns to the page about looking ahead, and the rules always open on the first" {
