@@ -1,7 +1,7 @@
 // The state of the interface, and what the player can do to it.
 //
 // Selecting a card really plays it, on the game that the screen shows. So there's no separate
-// preview that could disagree with the rules, and changing one's mind goes back to an earlier game.
+// preview that could disagree with the rules, and changing one's mind plays the turn again.
 // A forecast really plays its cards too, but on a copy that's only drawn.
 import ./cards { Slot }
 import ./chart { Pier, Square }

@@ -17,6 +17,7 @@ pub type Key =
   | y
   | n
 
+// Some terminals send Shift-Tab as Esc and Tab, which reads as Alt-Tab, and Backspace as Ctrl-H.
 table game_key(key: tui.Key, mods: Mods) -> Key? {
   :char('1')               | :plain         => :card(0)
   :char('2')               | :plain         => :card(1)
@@ -27,13 +28,13 @@ table game_key(key: tui.Key, mods: Mods) -> Key? {
   :up or :char('k')        | :plain         => :arrow(0, -1)
   :right or :char('l')     | :plain         => :arrow(1, 0)
   :tab                     | :plain         => :tab(1)
-  :tab                     | :shift or :alt => :tab(-1)  // The Linux console sends Shift-Tab as Esc and Tab.
+  :tab                     | :shift or :alt => :tab(-1)
   :enter or :char(' ')     | :plain         => :confirm
   :escape                  | :plain         => :escape
   :char('s')               | :plain         => :seek
   :char('f')               | :plain         => :forecast
   :backspace or :char('u') | :plain         => :undo
-  :char('h')               | :ctrl          => :undo  // Some terminals send Backspace as byte 0x08.
+  :char('h')               | :ctrl          => :undo
   :char('e')               | :plain         => :end_turn
   :char('?')               | :plain         => :rules
   :char('q')               | :plain         => :quit
