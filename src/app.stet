@@ -67,6 +67,10 @@ pub type App {
     master.after_card(@turn_start, slot) is some(fresh) and @game == after_trying(fresh, @moves)
   }
   claim are_of_different_boats(@moves)
+  // No other action remembers a move, or forgets one.
+  claim every method except [select_card, sail, undo, end_turn, pass_the_turn] {
+    @moves == old @moves
+  }
   // Nothing that the player does in a turn touches what the earlier turns left to be shown.
   claim every method {
     if old @game.turn % 2 == 0 and @game.turn == old @game.turn {
