@@ -23,6 +23,7 @@ also pushes the water out from under someone else.
 
 Backspace also works where the terminal sends it as ^H. Esc and Tab together are always Shift-Tab. Esc
 followed at once by any other of these keys acts as Esc and then that key, and so does Alt with it.
+Esc together with Ctrl-C, or with a key that the game has no use for, does nothing.
 
 A boat hides the depth under it, so the sidebar gives those for each side's skiff, cutter and barge.
 
