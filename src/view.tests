@@ -1,7 +1,7 @@
 // A Session runs the view with no terminal.
 import extra/tui { Color, Frame }
 import ./cards { Slot }
-import ./chart { Square, square_at }
+import ./chart { Square }
 import ./fleet { BoatId, Side }
 import ./game { Game }
 import ./master { Move }
@@ -55,11 +55,12 @@ fn drawn_on(screen: Str, square: Square, line: Int) -> Text {
   "{chars[left]}{chars[left + 1]}{chars[left + 2]}"
 }
 
-// Presses keys, and checks the screen that they lead to.
-fn Player.press_and_check(edit self, keys: Str) {
+// Presses keys, and returns the screen that they lead to, once it's been checked against the game.
+fn Player.checked(edit self, keys: Str) -> Text {
   @session.send_keys(keys)
   frame = @look()
   screen_checks.expect_true_screen(frame, @app)
+  frame.text()
 }
 
 // Returns the keys that take the cursor from one square to another.
@@ -74,7 +75,7 @@ test "the screen shows the lagoon, with each side's boats" {
   var player = Player.new()
   screen = player.press("")
   expect screen.contains(`\3/   3    2    1    2    1    2    3   <3>`)
-  expect drawn_on(screen, square_at(2, 7), 1) == `\1/`
+  expect drawn_on(screen, place(3, 8), 1) == `\1/`
 }
 
 // Returns a row of the sidebar, with one space between words.
@@ -97,7 +98,7 @@ test "the depths and the highlights are those of the card that's selected" {
   for slot in [0, 1, 2, 3, 0] {
     _ = player.press("{slot + 1}")
     expect player.app.game.played == [player.app.game.hand(:player)[slot]]
-    for _ in 0..3 { player.press_and_check("\t") }
+    for _ in 0..3 { _ = player.checked("\t") }
   }
 }
 
@@ -107,23 +108,23 @@ test "the screen is true at every step of a close game" {
   var player = Player.new(u64(each(0..3)))
   while not player.app.game.is_over() {
     plan = master.plan_turn(player.app.game)
-    player.press_and_check("")
-    for slot in [0, 1, 2, 3, plan.slot] { player.press_and_check("{slot + 1}\t") }
+    _ = player.checked("")
+    for slot in [0, 1, 2, 3, plan.slot] { _ = player.checked("{slot + 1}\t") }
     for move in plan.moves {
-      while player.app.boat != move.boat { player.press_and_check("\t") }
-      player.press_and_check(steering(player.app.cursor, move.to))
-      player.press_and_check("\r")
+      while player.app.boat != move.boat { _ = player.checked("\t") }
+      _ = player.checked(steering(player.app.cursor, move.to))
+      _ = player.checked("\r")
       expect player.app.game.boats[move.boat].square == move.to
     }
 
     _ = player.press("\r")
     while player.app.is_masters_turn() {
-      player.press_and_check("")
+      _ = player.checked("")
       player.wait(card_pause)
     }
   }
 
-  player.press_and_check("")
+  _ = player.checked("")
   expect player.app.game.score(:player) > 0 and player.app.game.score(:master) > 0
 }
 
@@ -178,8 +179,8 @@ test "with 16 colors every depth is legible, and no two kinds of square share a 
 test "a square that the master could strand a boat on is marked" {
   var player = Player.new()
   screen = player.press("1{shift_tab}")
-  expect drawn_on(screen, square_at(1, 3), 0) == " ·!"
-  expect drawn_on(player.press("e\r"), square_at(1, 3), 0) != " ·!"
+  expect drawn_on(screen, place(2, 4), 0) == " ·!"
+  expect drawn_on(player.press("e\r"), place(2, 4), 0) != " ·!"
 }
 
 // Returns the boats that show ! on the chart, and those that show it in the sidebar.
@@ -196,7 +197,7 @@ test "a boat that the master could strand where it stands is marked" {
   expect player.warned_boats("") == ([], [])
   expect player.warned_boats("1") == ([1, 2], [1, 2])
   expect player.warned_boats("k\r") == ([0, 1, 2], [0, 1, 2])
-  expect player.app.game.boats[0].square == square_at(2, 6)
+  expect player.app.game.boats[0].square == place(3, 7)
   expect player.warned_boats("u") == ([1, 2], [1, 2])
   expect player.warned_boats("e") == ([], []) and player.app.is_masters_turn()
 }
@@ -208,7 +209,7 @@ test "the warnings are true of boats that are aground, or still waiting out a st
     var player = Player.new(u64(seed))
     while not player.app.game.is_over() {
       for slot in [3, 2, 1, 0] {
-        player.press_and_check("{slot + 1}")
+        _ = player.checked("{slot + 1}")
         (warned, _) = player.warned_boats("")
         game = player.app.game
         for id in 0..3 {
@@ -232,7 +233,7 @@ fn Player.blow(edit self, arrows: Str) {
 
 test "there's no warning of a gale that would only leave the boat aground" {
   var player = Player.new(335)
-  square = square_at(3, 2)
+  square = place(4, 3)
   player.blow("↑↑↑")
   _ = player.press("{shift_tab}llkkk\re")
   player.blow("↓↓")
@@ -292,7 +293,7 @@ test "a position that has warnings in round 15 has none in round 16" {
   expect player.warned_boats("") == ([], [])
 
   // A gale would still strand the skiff, where it stands and where it could deliver.
-  (game, berth) = (player.app.game, square_at(1, 8))
+  (game, berth) = (player.app.game, place(2, 9))
   expect drawn_on(last, berth, 0) == " ★ "
   for square in [game.boats[0].square, berth] {
     expect game.stranding_threat(game.boats[0], square) is not none
@@ -337,7 +338,7 @@ test "1 to 4 add the player's next card to the forecast, and ○ shows where a b
   screen = player.press("1ff4")
   expect tide_on(screen) == "→→ ↓↓ ←←" and screen.contains("┏━ 4 ━") and screen.count("┏") == 1
   expect troubles(screen)[1] == "" and sidebar(screen, 8).contains(", 2 and")
-  expect marked(player.press("\t"), "○") == [square_at(3, 1), square_at(3, 2)]
+  expect marked(player.press("\t"), "○") == [place(4, 2), place(4, 3)]
 
   refused = player.press("1")
   expect refused.contains("That card isn't drawn yet.") and tide_on(refused) == "→→ ↓↓ ←←"
@@ -354,7 +355,7 @@ test "1 to 4 add the player's next card to the forecast, and ○ shows where a b
 
 test "○ and ☆ keep the water's color" {
   var player = Player { ..Player.new(6), palette: each(ColorSupport.ansi16, ColorSupport.ansi256) }
-  _ = player.press("1" + steering(square_at(2, 7), square_at(7, 2)) + "\rff2")
+  _ = player.press("1" + steering(place(3, 8), place(8, 3)) + "\rff2")
   of_cutter = player.look()
   _ = player.press(shift_tab)
   of_skiff = player.look()
@@ -367,19 +368,19 @@ test "○ and ☆ keep the water's color" {
 
 test "☆ shows where a boat could deliver next turn, and s goes there" {
   var player = Player.new(6)
-  before = player.press("1" + steering(square_at(2, 7), square_at(7, 2)) + "\r")
+  before = player.press("1" + steering(place(3, 8), place(8, 3)) + "\r")
   expect player.app.boat == 1
   expect player.press("fs").contains("The cutter has no ☆ to go to.")
 
   screen = player.press("f2{shift_tab}")
-  expect tide_on(screen) == "→→ ↓↓ ↑" and marked(screen, "☆") == [square_at(9, 3), square_at(10, 3)]
+  expect tide_on(screen) == "→→ ↓↓ ↑" and marked(screen, "☆") == [place(10, 4), place(11, 4)]
   aimed = player.press("s")
-  expect player.app.cursor == square_at(9, 3) and aimed.contains("could deliver here for 2 points.")
+  expect player.app.cursor == place(10, 4) and aimed.contains("could deliver here for 2 points.")
   expect player.press("e") == aimed and player.press("u") == aimed
 
   expect player.press("\r") == before
   expect player.app.boat == 1 and not player.app.game.boats[1].has_sailed
-  expect drawn_on(player.press("u"), square_at(2, 7), 1) == `\1/`
+  expect drawn_on(player.press("u"), place(3, 8), 1) == `\1/`
 }
 
 test "the master's turn has passed once a card is added, and the forecast always opens afresh" {
@@ -406,7 +407,7 @@ test "trying every pair of cards in every round shows true screens, and changes 
     plain.follow(plan)
     if plain.app.game.round() < 16 {
       for _ in 0..4 {
-        for keys in ["f", "1\t", "2\ts", "3\t", "4\tl"] { curious.press_and_check(keys) }
+        for keys in ["f", "1\t", "2\ts", "3\t", "4\tl"] { _ = curious.checked(keys) }
       }
 
       expect curious.app.forecast is not none
@@ -437,7 +438,7 @@ test "Esc, Enter and Space close the forecast, and leave all as it was" {
   // The last of these leaves a refusal on show.
   screen = player.press(each("1", "1k\r", "3\r\r\r", "1e\r2\tl", "1j\r"))
   before = copy player.app
-  for keys in ["f", "f", "4", "\t", "l", "k", shift_tab, "s", "1"] { player.press_and_check(keys) }
+  for keys in ["f", "f", "4", "\t", "l", "k", shift_tab, "s", "1"] { _ = player.checked(keys) }
   expect player.press(each("\x1b", "\r", " ")) == screen and player.app == before
 }
 
@@ -472,11 +473,11 @@ test "round 15 has a forecast, which waits behind a small terminal and q, and ro
 
 test "? marks where a boat could be stuck next turn, and the advice names the card" {
   var player = Player.new(21)
-  (cutter, barge) = (square_at(2, 1), square_at(1, 4))
+  (cutter, barge) = (place(3, 2), place(2, 5))
   screen = player.press("1")
   expect sidebar(screen, 14) == "Holds ↓↓ ↓ →→ ←←←"
   expect [5, 6, 7].map(row => sidebar(screen, row).ends_with("?")) == [false, true, true]
-  expect [square_at(2, 7), cutter, barge].map(square => drawn_on(screen, square, 0).char_list()[1])
+  expect [place(3, 8), cutter, barge].map(square => drawn_on(screen, square, 0).char_list()[1])
     == ['▌', '?', '?']
   expect player.press(shift_tab).contains("The master's →→ could leave it stuck.")
 
@@ -484,11 +485,10 @@ test "? marks where a boat could be stuck next turn, and the advice names the ca
   expect selected.contains("Enter keeps the cutter here. The master's ↓↓ could leave it stuck.")
   others = marked(selected, "·") + marked(selected, "★")
   expect others.size == 9 and others.count(square => marked(selected, "?").has(square)) == 7
-  for square in [square_at(5, 2), square_at(6, 2)] { expect drawn_on(selected, square, 0) == " · " }
+  for square in [place(6, 3), place(7, 3)] { expect drawn_on(selected, square, 0) == " · " }
 
-  sailed = player.press(steering(cutter, square_at(5, 2)) + "\r")
-  expect drawn_on(sailed, square_at(5, 2), 0).starts_with("◢▌")
-    and not sidebar(sailed, 6).contains("?")
+  sailed = player.press(steering(cutter, place(6, 3)) + "\r")
+  expect drawn_on(sailed, place(6, 3), 0).starts_with("◢▌") and not sidebar(sailed, 6).contains("?")
   forecast = player.press("f4")
   expect tide_on(forecast) == "→→ ↓↓ →→→" and troubles(forecast)[2] == "stranded 2"
 }
@@ -496,7 +496,7 @@ test "? marks where a boat could be stuck next turn, and the advice names the ca
 test "the advice names the card for a boat that isn't selected, or has sailed" {
   var player = Player.new(21)
   line = "The master's →→ could leave your barge stuck."
-  expect player.press("1" + steering(square_at(2, 7), square_at(1, 4))).contains("Depth 3. {line}")
+  expect player.press("1" + steering(place(3, 8), place(2, 5))).contains("Depth 3. {line}")
   expect player.press("\r").contains("Another boat is there.")
   expect player.press("\t\r\t\r\r").contains("Press Enter to end your turn. {line}")
 }
@@ -535,17 +535,9 @@ test "a boat that's afloat and unmarked can be kept afloat and unstranded, whate
 }
 
 // Returns a square by its column and row, counting from 1 as the player does.
-fn place(column: Int, row: Int) -> Square { square_at(column - 1, row - 1) }
+fn place(column: Int, row: Int) -> Square { chart.square_at(column - 1, row - 1) }
 
-fn Player.sail_to(edit self, square: Square) {
-  @press_and_check(steering(@app.cursor, square) + "\r")
-}
-
-// Presses keys, and returns the screen once it's been checked.
-fn Player.checked(edit self, keys: Str) -> Text {
-  @press_and_check(keys)
-  @press("")
-}
+fn Player.sail_to(edit self, square: Square) { _ = @checked(steering(@app.cursor, square) + "\r") }
 
 fn Player.squares(self) -> List<Square> { @app.game.boats[..3].map(boat => boat.square) }
 
@@ -580,7 +572,7 @@ test "another card keeps the moves, with its own depths, marks and log" {
 
 test "changing the card leaves the selected boat and the cursor where they are" {
   var player = with_two_moves()
-  player.press_and_check("lk2")
+  _ = player.checked("lk2")
   expect player.app.boat == 2 and player.app.cursor == place(3, 4)
 }
 
@@ -663,7 +655,7 @@ test "a new card that hinders the selected boat selects the next, or leaves the 
   screen = player.checked("4")
   expect player.squares()[0] == place(10, 4) and not player.warned_boats("").0.has(0)
   expect sidebar(screen, 4) == "You 2" and troubles(screen)[2] == "stranded 2"
-  player.press_and_check("\r")
+  _ = player.checked("\r")
   expect player.app.is_masters_turn()
 }
 
@@ -721,7 +713,7 @@ test "u doesn't forget a dropped move that was made before the one that it takes
   player.sail_to(place(3, 4))
   expect player.advice("4") == "Moves kept: 0. Not with this card: skiff, barge."
   expect player.advice("3") == "Moves kept: 1. Not with this card: skiff."
-  player.press_and_check("u")
+  _ = player.checked("u")
   expect player.squares()[2] == place(2, 5)
   expect player.advice("1") == "Moves kept: 1."
   expect player.squares() == [place(1, 4), place(3, 2), place(2, 5)]
@@ -795,7 +787,7 @@ fn Player.take_step(edit self, edit model: TurnModel, step: TurnStep) {
         model = TurnModel { start: model.start }
       }
 
-      @press_and_check("u")
+      _ = @checked("u")
     }
     :look_ahead => if @press("f").contains("Forecast") { _ = @press("f2\x1b") }
     :end_turn => if model.slot is not none and game.round() < 16 {
@@ -885,7 +877,7 @@ test "a boat that can reach no square but its own is hemmed in, and Enter keeps 
   expect sailed(player.checked("\r"))[2] and player.squares()[2] == place(2, 5)
 
   // It still comes after the cutter.
-  player.press_and_check("u\t\r\r")
+  _ = player.checked("u\t\r\r")
   expect player.app.boat == 2 and not player.app.has_finished_sailing()
 }
 
@@ -916,28 +908,28 @@ test "f does nothing once the game is over" {
 test "the arrows and hjkl both steer, and Enter and Space both sail" {
   var player = Player.new()
   keys = each("1{up}\r", "1k ", "1hjlkk\r")
-  expect drawn_on(player.press(keys), square_at(2, 6), 1) == `\1/`
-  expect drawn_on(player.press("u"), square_at(2, 7), 1) == `\1/`
+  expect drawn_on(player.press(keys), place(3, 7), 1) == `\1/`
+  expect drawn_on(player.press("u"), place(3, 8), 1) == `\1/`
 }
 
 test "each arrow and its letter move the cursor one square that way" {
   (arrow, letter, column, row) =
-    each(("\x1b[D", "h", 1, 7), ("\x1b[B", "j", 2, 8), (up, "k", 2, 6), ("\x1b[C", "l", 3, 7))
+    each(("\x1b[D", "h", 2, 8), ("\x1b[B", "j", 3, 9), (up, "k", 3, 7), ("\x1b[C", "l", 4, 8))
   var player = Player.new()
   _ = player.press(each(arrow, letter))
-  expect player.app.cursor == square_at(column, row)
+  expect player.app.cursor == place(column, row)
 }
 
 test "s goes round the selected boat's ★s, and says so if it has none" {
   var player = Player.new(10)
   expect player.press("s").contains("The skiff has no ★ to go to.")
   _ = player.press("4")
-  for square in [square_at(1, 1), square_at(3, 1), square_at(1, 1)] {
+  for square in [place(2, 2), place(4, 2), place(2, 2)] {
     expect drawn_on(player.press("s"), square, 0).contains("★") and player.app.cursor == square
   }
 
   expect player.press("\ts").contains("The cutter has no ★ to go to.")
-  expect player.app.cursor == square_at(2, 1)
+  expect player.app.cursor == place(3, 2)
 }
 
 test "s goes to the next ★ in reading order, wherever the cursor is" {
@@ -945,14 +937,14 @@ test "s goes to the next ★ in reading order, wherever the cursor is" {
   _ = player.press("4")
   for from in 0..99 {
     _ = player.press(steering(player.app.cursor, from) + "s")
-    is_between = square_at(1, 1) <= from < square_at(3, 1)
-    expect player.app.cursor == if is_between { square_at(3, 1) } else { square_at(1, 1) }
+    is_between = place(2, 2) <= from < place(4, 2)
+    expect player.app.cursor == if is_between { place(4, 2) } else { place(2, 2) }
   }
 }
 
 test "Backspace takes back a move too" {
   var player = Player.new()
-  expect drawn_on(player.press("1k\r\x7f"), square_at(2, 7), 1) == `\1/`
+  expect drawn_on(player.press("1k\r\x7f"), place(3, 8), 1) == `\1/`
 }
 
 test "Backspace works as ^H, and Shift-Tab as Esc and Tab" {
@@ -1297,8 +1289,7 @@ test "any game ends with the panels and the box whole, on a terminal of any size
   spare_rows: u8,
 ) {
   var player = Player.new(seed)
-  player.press_and_check("1e\r".repeat(16))
-  screen = player.press("")
+  screen = player.checked("1e\r".repeat(16))
   expect screen.count(panels.verdict(player.app.game)) == 2 and screen.contains("--seed {seed} ")
 
   // A larger terminal only adds a margin.
