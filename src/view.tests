@@ -1,4 +1,3 @@
-// A Session runs the view with no terminal.
 import extra/tui { Color, Frame }
 import ./cards { Slot }
 import ./chart { Square }
@@ -6,83 +5,14 @@ import ./fleet { BoatId, Side }
 import ./game { Game }
 import ./master { Move }
 import ./screen_checks
-
-const up = "\x1b[A"
-const shift_tab = "\x1b[Z"
-
-type Player {
-  app: App,
-  session: ui.Session,
-  size: (Int, Int) = (80, 24),
-  palette: ColorSupport = :ansi256,
-}
-
-// With seed 0 the player holds a north wind, a west gale, a west breeze and a south wind.
-fn Player.new(seed: u64 = 0) -> Player {
-  Player { app: App.new(seed), session: ui.Session.new((80, 24)) }
-}
-
-fn Player.look(edit self) -> Frame {
-  @session.render((edit provider) => with ui.View = edit provider {
-    show(edit @app, @size, @palette)
-  })
-}
-
-fn Player.press(edit self, keys: Str) -> Text {
-  @session.send_keys(keys)
-  @look().text()
-}
-
-fn Player.wait(edit self, time: Duration) {
-  @session.advance(time)
-  _ = @look()
-}
-
-fn Player.set_size(edit self, size: (Int, Int)) {
-  @size = size
-  @session.resize(size)
-}
-
-fn Player.resize(edit self, columns: Int, rows: Int) -> Text {
-  @set_size((columns, rows))
-  @look().text()
-}
-
-// Returns the three middle characters of one of a square's two lines.
-fn drawn_on(screen: Str, square: Square, line: Int) -> Text {
-  chars = screen.lines()[1 + chart.row_of(square) * 2 + line].pad_end(80).char_list()
-  left = chart.column_of(square) * 5 + 1
-  "{chars[left]}{chars[left + 1]}{chars[left + 2]}"
-}
-
-// Presses keys, and returns the screen that they lead to, once it's been checked against the game.
-fn Player.checked(edit self, keys: Str) -> Text {
-  @session.send_keys(keys)
-  frame = @look()
-  screen_checks.expect_true_screen(frame, @app)
-  frame.text()
-}
-
-// Returns the keys that take the cursor from one square to another.
-fn steering(from: Square, to: Square) -> Text {
-  (east, south) =
-    (chart.column_of(to) - chart.column_of(from), chart.row_of(to) - chart.row_of(from))
-  (if east < 0 { "h" } else { "l" }).repeat(east.abs())
-    + (if south < 0 { "k" } else { "j" }).repeat(south.abs())
-}
+import ./screen_tests/playing { Player, shift_tab, steering, up }
+import ./screen_tests/reading { drawn_on, marked, place, sailed, sidebar, tide_on, tops, troubles }
 
 test "the screen shows the lagoon, with each side's boats" {
   var player = Player.new()
   screen = player.press("")
   expect screen.contains(`\3/   3    2    1    2    1    2    3   <3>`)
   expect drawn_on(screen, place(3, 8), 1) == `\1/`
-}
-
-// Returns a row of the sidebar, with one space between words.
-fn sidebar(screen: Str, row: Int) -> Text {
-  var text = ""
-  for char in screen.lines()[row].pad_end(80).char_list()[56..] { text.push_char(char) }
-  text.words().list().join(" ")
 }
 
 test "the sidebar gives the depth under each boat" {
@@ -183,15 +113,6 @@ test "a square that the master could strand a boat on is marked" {
   expect drawn_on(player.press("e\r"), place(2, 4), 0) != " ·!"
 }
 
-// Returns the boats that show ! on the chart, and those that show it in the sidebar.
-fn Player.warned_boats(edit self, keys: Str) -> (List<Int>, List<Int>) {
-  screen = @press(keys)
-  ids = List.filled_by(6, id => id)
-  on_chart = ids.filter(id => drawn_on(screen, @app.game.boats[id].square, 0).contains("!"))
-  rows = [5, 6, 7, 10, 11, 12].map(row => screen.lines()[row].char_list())
-  (on_chart, ids.filter(id => rows[id][56..].has('!')))
-}
-
 test "a boat that the master could strand where it stands is marked" {
   var player = Player.new(6)
   expect player.warned_boats("") == ([], [])
@@ -268,9 +189,6 @@ fn Player.play_round_well(edit self) {
   _ = @press("e\r")
 }
 
-// Returns what's drawn on top of each square.
-fn tops(screen: Str) -> List<Text> { List.filled_by(99, square => drawn_on(screen, square, 0)) }
-
 test "a position that has warnings in round 15 has none in round 16" {
   var player = Player.new(127)
   for _ in 0..13 { player.play_round_well() }
@@ -298,22 +216,6 @@ test "a position that has warnings in round 15 has none in round 16" {
   for square in [game.boats[0].square, berth] {
     expect game.stranding_threat(game.boats[0], square) is not none
   }
-}
-
-// Returns the cards in the tide, with no brackets.
-fn tide_on(screen: Str) -> Text { sidebar(screen, 1).replace("[", "").replace("]", "") }
-
-// Returns the squares that show this mark.
-fn marked(screen: Str, mark: Str) -> List<Int> {
-  List.filled_by(99, square => square).filter(square => drawn_on(screen, square, 0).contains(mark))
-}
-
-// Returns the word or two that say why each of the six boats can't sail, if there are any.
-fn troubles(screen: Str) -> List<Text> {
-  [5, 6, 7, 10, 11, 12].map(row => {
-    line = sidebar(screen, row)
-    ["aground", "stranded 1", "stranded 2"].filter(state => line.contains(state)).join("")
-  })
 }
 
 test "f shows what each of the master's cards would do, in turn" {
@@ -532,19 +434,6 @@ test "a boat that's afloat and unmarked can be kept afloat and unstranded, whate
   }
 
   expect checked > 0
-}
-
-// Returns a square by its column and row, counting from 1 as the player does.
-fn place(column: Int, row: Int) -> Square { chart.square_at(column - 1, row - 1) }
-
-fn Player.sail_to(edit self, square: Square) { _ = @checked(steering(@app.cursor, square) + "\r") }
-
-fn Player.squares(self) -> List<Square> { @app.game.boats[..3].map(boat => boat.square) }
-
-fn Player.advice(edit self, keys: Str = "") -> Text { @checked(keys).lines()[22] }
-
-fn sailed(screen: Str) -> List<Bool> {
-  [5, 6, 7].map(row => sidebar(screen, row).contains("sailed"))
 }
 
 // With seed 6 the player holds →→, ↑, →→ and ←←. This sails the skiff and the cutter with the
@@ -965,13 +854,6 @@ fn at_each_stage() -> Player {
   if 0 < player.app.game.turn < 32 { _ = player.press(each("", "q")) }
   _ = player.resize(each(80, 60), 24)
   player
-}
-
-// Returns the state after these inputs, which arrive apart, and whether the program has quit.
-fn Player.outcome_of(self, inputs: [Str]) -> (App, Bool) {
-  var twin = Player { app: @app, session: ui.Session.new(@size), size: @size }
-  for input in inputs { _ = twin.press(input) }
-  (twin.app, twin.session.has_quit())
 }
 
 test "each form of a key does what its usual form does, at every stage" {
