@@ -5,8 +5,12 @@ import ./fleet { BoatId, Side }
 import ./game { Game }
 import ./master { Move }
 import ./screen_checks
-import ./screen_tests/playing { Player, shift_tab, steering, up }
+import ./screen_tests/keyboard {
+  ctrl_c, down, game_keys, keys_except, left, right, shift_tab, steering, up,
+}
+import ./screen_tests/playing { Player }
 import ./screen_tests/reading { drawn_on, marked, place, sailed, sidebar, tide_on, tops, troubles }
+import ./screen_tests/stages { Stage, at_stage, in_each_situation, on_each_page }
 
 test "the screen shows the lagoon, with each side's boats" {
   var player = Player.new()
@@ -335,10 +339,8 @@ test "two deals that differ only in their piles have the same forecasts" {
 }
 
 test "Esc, Enter and Space close the forecast, and leave all as it was" {
-  var player = Player.new(6)
-
-  // The last of these leaves a refusal on show.
-  screen = player.press(each("1", "1k\r", "3\r\r\r", "1e\r2\tl", "1j\r"))
+  var player = at_stage(each(Stage.all.filter(stage => stage.can_open_forecast())), seed: 6)
+  screen = player.press("")
   before = copy player.app
   for keys in ["f", "f", "4", "\t", "l", "k", shift_tab, "s", "1"] { _ = player.checked(keys) }
   expect player.press(each("\x1b", "\r", " ")) == screen and player.app == before
@@ -348,8 +350,8 @@ test "no other key does anything in the forecast" {
   var player = Player.new(6)
   _ = player.press("1k\rff")
   before = copy player.app
-  listening = "1234fhjkls?\t\r\n \x1b"
-  for key in keys_that_dont_quit().filter(key => key.size == 1 and not listening.contains(key)) {
+  listening = "1234fhjkls?q\t\r \x1b{ctrl_c}"
+  for key in keys_except([]).filter(key => key.size == 1 and not listening.contains(key)) {
     _ = player.press(key)
     expect (key, player.app == before) == (key, true)
   }
@@ -803,7 +805,7 @@ test "the arrows and hjkl both steer, and Enter and Space both sail" {
 
 test "each arrow and its letter move the cursor one square that way" {
   (arrow, letter, column, row) =
-    each(("\x1b[D", "h", 2, 8), ("\x1b[B", "j", 3, 9), (up, "k", 3, 7), ("\x1b[C", "l", 4, 8))
+    each((left, "h", 2, 8), (down, "j", 3, 9), (up, "k", 3, 7), (right, "l", 4, 8))
   var player = Player.new()
   _ = player.press(each(arrow, letter))
   expect player.app.cursor == place(column, row)
@@ -845,26 +847,15 @@ test "Backspace works as ^H, and Shift-Tab as Esc and Tab" {
   expect player.press("?\x1b\t").contains("Tab turns back to page 1.")
 }
 
-// Gives a test each page and stage of the game in turn, with and without the question about
-// quitting, on a terminal that's large enough and on one that isn't.
-fn at_each_stage() -> Player {
-  var player = Player.new(6)
-  _ = player.press(each("", "1k\r", "1ff4", "1e", "1e\r", "1e\r1\rf", "1e\r".repeat(16)))
-  _ = player.press(each("", "?", "?\t"))
-  if 0 < player.app.game.turn < 32 { _ = player.press(each("", "q")) }
-  _ = player.resize(each(80, 60), 24)
-  player
-}
-
 test "each form of a key does what its usual form does, at every stage" {
-  player = at_each_stage()
+  player = in_each_situation()
   for (form, usual) in [
     ("\x08", "\x7f"),
     ("\x1b\t", shift_tab),
     ("\x1bOA", up),
-    ("\x1bOB", "\x1b[B"),
-    ("\x1bOC", "\x1b[C"),
-    ("\x1bOD", "\x1b[D"),
+    ("\x1bOB", down),
+    ("\x1bOC", right),
+    ("\x1bOD", left),
   ] {
     expect (form, player.outcome_of([form]) == player.outcome_of([usual])) == (form, true)
   }
@@ -878,15 +869,9 @@ test "Esc and a quick digit close the forecast or the question, and select a car
   expect player.checked("\x1b1").contains("┃ Breeze ←  ┃") and not player.app.is_asking_to_quit
 }
 
-// Every key that the game has a use for.
-fn game_keys() -> List<Text> {
-  typed = "1234hjklsfuenqy? \r\t\x7f\x08\x1b".char_list().map(char => "{char}")
-  typed + [up, "\x1b[B", "\x1b[C", "\x1b[D", shift_tab, "\x1b\t"]
-}
-
 test "Esc and any key but Tab do the same together as apart, at every stage" {
   set_time_limit(120s)
-  player = at_each_stage()
+  player = in_each_situation()
   for key in game_keys().filter(key => key != "\t") {
     expect (key, player.outcome_of(["\x1b{key}"]) == player.outcome_of(["\x1b", key]))
       == (key, true)
@@ -937,25 +922,7 @@ test "no key plays for the master, or takes back what it has done, at any moment
   _ = player.press("3e")
   while player.app.is_masters_turn() {
     before = copy player.app
-    for key in [
-      "1",
-      "2",
-      "3",
-      "4",
-      "\t",
-      shift_tab,
-      "h",
-      "j",
-      "k",
-      "l",
-      up,
-      "u",
-      "\x7f",
-      "e",
-      "n",
-      "s",
-      "f",
-    ] {
+    for key in keys_except(["\r", " ", "?", "q", ctrl_c]) {
       _ = player.press(key)
       expect player.app == before
     }
@@ -1012,24 +979,15 @@ test "the master waits while the terminal is too small, and then plays on" {
   expect player.app.is_players_turn() and player.app.game.round() == 2
 }
 
-// Every key of a plain keyboard, apart from q and Ctrl-C.
-fn keys_that_dont_quit() -> List<Text> {
-  typed =
-    List.filled_by(128, code => "{Char(u8(code))}").filter(key => key != "q" and key != "\x03")
-  typed + [up, "\x1b[B", "\x1b[C", "\x1b[D", shift_tab]
-}
-
 test "on any page and at any stage, nothing changes while the terminal is too small" {
-  var player = Player.new()
-  _ = player.press(
-    each("", "1", "1k\r", "1f", "3\r\r\r", "1e", "?", "?\t", "1e?", "1e\r".repeat(16))
-  )
+  set_time_limit(120s)
+  var player = on_each_page(each(Stage.all))
   for _ in 0..each(0, 1, 3) { player.wait(card_pause) }
   (app, screen) = (copy player.app, player.look().text())
 
   // The first key and the master's next step are already due when the new size is seen.
   player.set_size(each((79, 24), (80, 23), (200, 5), (0, 0)))
-  for key in keys_that_dont_quit() {
+  for key in keys_except(["q", ctrl_c]) {
     player.session.advance(card_pause)
     _ = player.press(key)
     expect (key, player.app == app) == (key, true)
@@ -1039,19 +997,18 @@ test "on any page and at any stage, nothing changes while the terminal is too sm
 }
 
 test "quitting works as usual while the terminal is too small" {
-  turns = each(0, 1, 2, 32)
-  var player = Player.new()
-  _ = player.press("1e\r".repeat(turns / 2) + "1e".repeat(turns % 2))
+  stage = each(Stage.all)
+  var player = at_stage(stage)
   before = copy player.app
   _ = player.resize(60, 20)
-  if turns is 1 | 2 {
+  if stage.has_game_to_lose() {
     expect player.press("q").contains("Abandon") and not player.session.has_quit()
     expect not player.press(each("n", "\x1b")).contains("Abandon")
     player.wait(5s)
     expect player.app == before
   }
 
-  _ = player.press(each(if turns is 1 | 2 { "qy" } else { "q" }, "\x03"))
+  _ = player.press(each(if stage.has_game_to_lose() { "qy" } else { "q" }, ctrl_c))
   expect player.session.has_quit()
 }
 
@@ -1074,8 +1031,8 @@ test "the page of rules has README.md's numbers" {
 }
 
 test "Tab turns to the page about looking ahead, and the rules always open on the first" {
-  var player = Player.new()
-  screen = player.press(each("1", "1ff4"))
+  var player = at_stage(each(Stage.all))
+  screen = player.press("")
   first = player.press("?")
   second = player.press(each("\t", shift_tab))
   for words in [
@@ -1126,19 +1083,18 @@ test "q asks first if there's a game to lose" {
 }
 
 test "backing out of quitting returns to the page that it was asked on" {
-  var player = Player.new()
-  screen = player.press("1e\r" + each("", "1", "1e", "1ff", "?", "1e?", "1ff?", "1ff4?\t"))
+  var player = on_each_page(each(Stage.all.filter(stage => stage.has_game_to_lose())))
+  screen = player.press("")
   before = copy player.app
   expect player.press("q").contains("Abandon")
   expect player.press(each("n", "\x1b")) == screen and player.app == before
 }
 
 test "q asks from the moment that the first turn ends, and until the game does" {
-  turns = each(0, 1, 31, 32)
-  var player = Player.new()
-  _ = player.press("1e\r".repeat(turns / 2) + "1e".repeat(turns % 2))
+  stage = each(Stage.all)
+  var player = at_stage(stage)
   is_asked = player.press("q").contains("Abandon")
-  expect is_asked == (turns is 1 | 31) and player.session.has_quit() == not is_asked
+  expect is_asked == stage.has_game_to_lose() and player.session.has_quit() == not is_asked
 }
 
 test "the game ends with a verdict, and n deals another" {
@@ -1182,10 +1138,8 @@ test "any game ends with the panels and the box whole, on a terminal of any size
 }
 
 test "? shows the rules at any stage, and closing them goes back to it" {
-  var player = Player.new()
-  screen = player.press(
-    each("", "1", "1k\r", "1ff", "3\r\r\r", "1e", "1e\r".repeat(15), "1e\r".repeat(16))
-  )
+  var player = at_stage(each(Stage.all))
+  screen = player.press("")
   before = copy player.app
   expect player.press("?").contains("the master's gale could strand it.")
   expect player.press("\r") == screen and player.app == before

@@ -6,10 +6,8 @@ import ../app { App }
 import ../chart { Square }
 import ../screen_checks
 import ../view
+import ./keyboard { steering }
 import ./reading { drawn_on }
-
-pub const up = "\x1b[A"
-pub const shift_tab = "\x1b[Z"
 
 pub data Player {
   app: App,
@@ -64,14 +62,6 @@ pub fn Player.set_size(edit self, size: (Int, Int)) {
 pub fn Player.resize(edit self, columns: Int, rows: Int) -> Text {
   @set_size((columns, rows))
   @look().text()
-}
-
-// Returns the keys that take the cursor from one square to another.
-pub fn steering(from: Square, to: Square) -> Text {
-  (east, south) =
-    (chart.column_of(to) - chart.column_of(from), chart.row_of(to) - chart.row_of(from))
-  (if east < 0 { "h" } else { "l" }).repeat(east.abs())
-    + (if south < 0 { "k" } else { "j" }).repeat(south.abs())
 }
 
 pub fn Player.sail_to(edit self, square: Square) {
