@@ -1,3 +1,5 @@
+import ./plans { make_planned_moves, play_planned_turn, sail_by_hand }
+
 // With this seed the player holds a north wind, a west gale, a west breeze and a south wind.
 const seed = 0
 
@@ -98,29 +100,15 @@ test "the master's boats go a square at a time, through water that's deep enough
   expect app.is_players_turn() and app.game.round() == 2
 }
 
-// Plays the player's turn as the master would, so that both sides deliver and strand each other.
-fn App.play_well(edit self) {
-  plan = master.plan_turn(@game)
-  @select_card(plan.slot)
-  for move in plan.moves {
-    @select_boat(move.boat)
-    @cursor = move.to
-    @sail()
-  }
-}
-
 test "the master's turn is shown as it was planned, and each step keeps the sailing rule" {
   var app = App.new(u64(each(0..6)))
   while not app.game.is_over() {
-    app.play_well()
+    make_planned_moves(edit app)
     app.end_turn()
 
     var planned = copy app.game
-    plan = master.plan_turn(planned)
-    planned.play(plan.slot)
-    wind = planned.played[planned.turn].direction
-    for move in plan.moves { planned.sail(move.boat, move.to) }
-    planned.end_turn()
+    play_planned_turn(edit planned)
+    wind = planned.played[app.game.turn].direction
 
     while app.is_masters_turn() {
       before = copy app
@@ -144,7 +132,7 @@ test "selecting a card twice takes back a whole turn, with its deliveries and st
   while not app.game.is_over() {
     start = copy app.game
     for slot in 0..4 {
-      app.play_well()
+      make_planned_moves(edit app)
       if app.game.slot != slot { app.select_card(slot) }
       app.select_card(slot)
       var expected = copy start
@@ -154,21 +142,10 @@ test "selecting a card twice takes back a whole turn, with its deliveries and st
       expect app.game == start
     }
 
-    app.play_well()
+    make_planned_moves(edit app)
     app.end_turn()
     app.finish_masters_turn()
   }
-}
-
-// Tries each move as the player would, and returns those that were made.
-fn App.sail_by_hand(edit self, moves: [Move]) -> List<Move> {
-  for move in moves {
-    @select_boat(move.boat)
-    @cursor = move.to
-    @sail()
-  }
-
-  moves.filter(move => @game.boats[move.boat].has_sailed)
 }
 
 test "changing the card is like selecting it first and trying the same moves by hand" {
@@ -177,14 +154,15 @@ test "changing the card is like selecting it first and trying the same moves by 
     (start, plan) = (copy app, master.plan_turn(app.game))
     for step in [1, 3] {
       var changed = copy start
-      changed.play_well()
+      make_planned_moves(edit changed)
       for change in 1..=4 {
         slot = (plan.slot + step * change) % 4
         changed.select_card(slot)
 
         var by_hand = copy start
         by_hand.select_card(slot)
-        made = by_hand.sail_by_hand(plan.moves)
+        sail_by_hand(edit by_hand, plan.moves)
+        made = plan.moves.filter(move => by_hand.game.boats[move.boat].has_sailed)
         kept += made.size
         dropped += plan.moves.size - made.size
 
@@ -199,7 +177,7 @@ test "changing the card is like selecting it first and trying the same moves by 
       }
     }
 
-    app.play_well()
+    make_planned_moves(edit app)
     app.end_turn()
     app.finish_masters_turn()
   }
@@ -268,7 +246,7 @@ test "the log names the boat, its owner and the pier in each delivery and strand
     }
 
     if app.is_players_turn() {
-      app.play_well()
+      make_planned_moves(edit app)
       app.end_turn()
     } else {
       app.finish_masters_turn()

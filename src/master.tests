@@ -1,12 +1,7 @@
 import random
 import ./chart { square_at }
+import ./plans { play_planned_turn }
 import ./wind { Card }
-
-fn follow(edit game: Game, plan: Plan) {
-  game.play(plan.slot)
-  for move in plan.moves { game.sail(move.boat, move.to) }
-  game.end_turn()
-}
 
 // Plays any card, and sails each boat to the square that's nearest its pier as the gull flies.
 fn play_carelessly(edit game: Game, edit rng: random.Rng) {
@@ -29,7 +24,7 @@ test "the master's moves are all allowed, and it beats a careless player" {
   var game = Game.new(u64(seed)), rng = random.new(seed)
   while not game.is_over() {
     play_carelessly(edit game, edit rng)
-    follow(edit game, plan_turn(game))
+    play_planned_turn(edit game)
   }
 
   expect game.score(:master) > game.score(:player) > 0
@@ -47,7 +42,7 @@ test "the master plays a gale that strands a barge" {
   game.play(game.hand(:player).find(breeze) else panic("it was dealt"))
   game.sail(2, square_at(1, 3))
   game.end_turn()
-  follow(edit game, plan_turn(game))
+  play_planned_turn(edit game)
   expect game.boats[2].stranded_turns == 2
 }
 
@@ -92,7 +87,7 @@ test "the master takes a win that's there in its last turn" {
   // With 200, 226 and 267, it would miss the win if it weighed the turns to come.
   seed = each(50, 170, 183, 200, 226, 267)
   var game = Game.new(u64(seed))
-  while game.turn < 31 { follow(edit game, plan_turn(game)) }
+  while game.turn < 31 { play_planned_turn(edit game) }
 
   var best = 0
   for slot in 0..cards.hand_size {
@@ -101,7 +96,7 @@ test "the master takes a win that's there in its last turn" {
     best = max(best, best_score(trial))
   }
 
-  follow(edit game, plan_turn(game))
+  play_planned_turn(edit game)
   expect game.score(:master) == best
   expect (best - game.score(:player)).sign() == if seed is 50 | 183 { 0 } else { 1 }
 }

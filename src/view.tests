@@ -4,6 +4,7 @@ import ./chart { Square }
 import ./fleet { BoatId, Side }
 import ./game { Game }
 import ./master { Move }
+import ./plans
 import ./screen_checks
 import ./screen_tests/keyboard {
   ctrl_c, down, game_keys, keys_except, left, right, shift_tab, steering, up,
@@ -178,21 +179,6 @@ test "there's no warning of a gale that would only leave the boat aground" {
   expect not screen_after.contains("stranded")
 }
 
-// Selects a plan's card, and makes its moves.
-fn Player.follow(edit self, plan: master.Plan) {
-  _ = @press("{plan.slot + 1}")
-  for move in plan.moves {
-    while @app.boat != move.boat { _ = @press("\t") }
-    _ = @press(steering(@app.cursor, move.to) + "\r")
-  }
-}
-
-// Plays a round as the master would for both sides.
-fn Player.play_round_well(edit self) {
-  @follow(master.plan_turn(@app.game))
-  _ = @press("e\r")
-}
-
 test "a position that has warnings in round 15 has none in round 16" {
   var player = Player.new(127)
   for _ in 0..13 { player.play_round_well() }
@@ -308,9 +294,8 @@ test "trying every pair of cards in every round shows true screens, and changes 
   seed = u64(each(0..3))
   var curious = Player.new(seed), plain = Player.new(seed)
   while not plain.app.game.is_over() {
-    plan = master.plan_turn(plain.app.game)
-    curious.follow(plan)
-    plain.follow(plan)
+    plans.make_planned_moves(edit curious.app)
+    plans.make_planned_moves(edit plain.app)
     if plain.app.game.round() < 16 {
       for _ in 0..4 {
         for keys in ["f", "1\t", "2\ts", "3\t", "4\tl"] { _ = curious.checked(keys) }
@@ -1149,13 +1134,7 @@ test "the verdict follows the score when the player wins or draws too" {
   var verdicts = Set<Text>(), seed: u64 = 0
   while verdicts.size < 3 {
     var game = Game.new(seed)
-    for _ in 0..6 {
-      plan = master.plan_turn(game)
-      game.play(plan.slot)
-      for move in plan.moves { game.sail(move.boat, move.to) }
-      game.end_turn()
-    }
-
+    for _ in 0..6 { plans.play_planned_turn(edit game) }
     (mine, theirs) = (game.score(:player), game.score(:master))
     verdict = panels.verdict(game)
     expect (verdict == "You win, {mine} to {theirs}!") == (mine > theirs)

@@ -4,6 +4,7 @@ import extra/term_ui as ui
 import extra/tui { Frame }
 import ../app { App }
 import ../chart { Square }
+import ../plans
 import ../screen_checks
 import ../view
 import ./keyboard { steering }
@@ -66,6 +67,12 @@ pub fn Player.resize(edit self, columns: Int, rows: Int) -> Text {
 
 pub fn Player.sail_to(edit self, square: Square) {
   _ = @checked(steering(@app.cursor, square) + "\r")
+}
+
+// Plays a round as the master would for both sides.
+pub fn Player.play_round_well(edit self) {
+  plans.make_planned_moves(edit @app)
+  _ = @press("e\r")
 }
 
 // Returns where the player's boats are.
