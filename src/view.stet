@@ -8,8 +8,8 @@ import ./panels
 import ./rules_page
 
 // How long the master's card is on show before its boats move, and how long each step takes.
-const card_pause = 900ms
-const step_pause = 140ms
+pub const card_pause = 900ms
+pub const step_pause = 140ms
 
 // This runs again after every key or timer, so change the state only inside a handler.
 //

@@ -1,7 +1,6 @@
 import extra/tui { Color, Frame }
 import ./cards { Slot }
 import ./chart { Square }
-import ./fleet { BoatId, Side }
 import ./game { Game }
 import ./master { Move }
 import ./plans
@@ -109,318 +108,6 @@ test "with 16 colors every depth is legible, and no two kinds of square share a 
   for depth in 1..=6 {
     expect depths.has_all(Set.of([("water", depth), ("destination", depth)]))
   }
-}
-
-test "a square that the master could strand a boat on is marked" {
-  var player = Player.new()
-  screen = player.press("1{shift_tab}")
-  expect drawn_on(screen, place(2, 4), 0) == " ·!"
-  expect drawn_on(player.press("e\r"), place(2, 4), 0) != " ·!"
-}
-
-test "a boat that the master could strand where it stands is marked" {
-  var player = Player.new(6)
-  expect player.warned_boats("") == ([], [])
-  expect player.warned_boats("1") == ([1, 2], [1, 2])
-  expect player.warned_boats("k\r") == ([0, 1, 2], [0, 1, 2])
-  expect player.app.game.boats[0].square == place(3, 7)
-  expect player.warned_boats("u") == ([1, 2], [1, 2])
-  expect player.warned_boats("e") == ([], []) and player.app.is_masters_turn()
-}
-
-// Boats that stay put are often stranded, which they seldom are in a close game.
-test "the warnings are true of boats that are aground, or still waiting out a stranding" {
-  var seen = Set<(Bool, Bool, Bool)>()
-  for seed in [0, 1, 2, 3, 13, 22] {
-    var player = Player.new(u64(seed))
-    while not player.app.game.is_over() {
-      for slot in [3, 2, 1, 0] {
-        _ = player.checked("{slot + 1}")
-        (warned, _) = player.warned_boats("")
-        game = player.app.game
-        for id in 0..3 {
-          seen.add((game.boats[id].stranded_turns > 0, game.is_afloat(id), warned.has(id)))
-        }
-      }
-
-      _ = player.press("e\r")
-    }
-  }
-
-  // Stranded or not, some boats were aground, some afloat and safe, and some afloat and warned.
-  expect seen.size == 6 and seen.all(((_, is_afloat, is_warned)) => is_afloat or not is_warned)
-}
-
-// Selects the card with these arrows, for whichever side is to move.
-fn Player.blow(edit self, arrows: Str) {
-  slot = @app.game.hand(@app.game.mover()).find_where(card => card.arrows() == arrows)
-  @app.select_card(slot else panic("that card isn't in the hand"))
-}
-
-test "there's no warning of a gale that would only leave the boat aground" {
-  var player = Player.new(335)
-  square = place(4, 3)
-  player.blow("↑↑↑")
-  _ = player.press("{shift_tab}llkkk\re")
-  player.blow("↓↓")
-  player.app.end_turn()
-  player.blow("→→")
-  gales = player.app.game.hand(:master).filter(card => card.strength is :gale)
-  expect gales.map(card => card.arrows()) == ["←←←"]
-
-  screen = player.press("{shift_tab}j")
-  expect drawn_on(screen, square, 0) == " ●?" and not screen.contains("would strand it")
-  expect drawn_on(player.press("\r"), square, 0).starts_with("◢?")
-  expect [0, 1, 2, 3].any(answer => not can_sail_after(player.app, 2, answer))
-  _ = player.press("e")
-  player.blow("←←←")
-  screen_after = player.press("")
-  expect drawn_on(screen_after, square, 0).starts_with(" ×")
-  expect not screen_after.contains("stranded")
-}
-
-test "a position that has warnings in round 15 has none in round 16" {
-  var player = Player.new(127)
-  for _ in 0..13 { player.play_round_well() }
-
-  // No boat moves from here on, and these cards give rounds 15 and 16 the same wind and tide.
-  var screens = List<Text>()
-  player.app.select_card(1)
-  for masters_slot in [3, 2] {
-    player.app.end_turn()
-    player.app.select_card(masters_slot)
-    player.app.end_turn()
-    screens.push(player.press("3"))
-  }
-
-  (earlier, last) = (screens[0], screens[1])
-  expect earlier.contains("Round 15 of") and earlier.contains("would strand it")
-  expect tops(earlier).has(" ·!") and tops(earlier).any(top => top.starts_with("◢!"))
-  expect last.contains("Round 16 of") and not last.contains("would strand it")
-  expect tops(last) == tops(earlier).map(top => top.replace("◢!", "◢▌").replace("!", " "))
-  expect player.warned_boats("") == ([], [])
-
-  // A gale would still strand the skiff, where it stands and where it could deliver.
-  (game, berth) = (player.app.game, place(2, 9))
-  expect drawn_on(last, berth, 0) == " ★ "
-  for square in [game.boats[0].square, berth] {
-    expect game.stranding_threat(game.boats[0], square) is not none
-  }
-}
-
-test "f shows what each of the master's cards would do, in turn" {
-  var player = Player.new(6)
-  expect player.press("f").contains("Pick a wind card first.")
-  first = player.press("1f")
-  expect first.contains("Forecast") and tide_on(first) == "→→ →→→"
-  expect sidebar(first, 14).starts_with("Holds [→→→] ↓↓") and first.contains("│ ▒▒▒▒▒▒▒▒▒ │")
-  expect sidebar(first, 8) == "In depths 1, 1 and 1"
-  expect troubles(first)[..3] == ["", "stranded 2", "stranded 2"]
-  for mark in ["·", "●", "★", "○", "☆", "!", "?"] { expect marked(first, mark).is_empty() }
-
-  second = player.press("f")
-  expect tide_on(second) == "→→ ↓↓" and sidebar(second, 14).starts_with("Holds →→→ [↓↓]")
-  expect troubles(second)[1] == "aground" and sidebar(second, 8).contains(", 1 and")
-  expect not second.contains("stranded")
-  expect player.press("fff") == first
-}
-
-test "1 to 4 add the player's next card to the forecast, and ○ shows where a boat could sail" {
-  var player = Player.new(6)
-  screen = player.press("1ff4")
-  expect tide_on(screen) == "→→ ↓↓ ←←" and screen.contains("┏━ 4 ━") and screen.count("┏") == 1
-  expect troubles(screen)[1] == "" and sidebar(screen, 8).contains(", 2 and")
-  expect marked(player.press("\t"), "○") == [place(4, 2), place(4, 3)]
-
-  refused = player.press("1")
-  expect refused.contains("That card isn't drawn yet.") and tide_on(refused) == "→→ ↓↓ ←←"
-
-  aground = player.press("3")
-  expect tide_on(aground) == "→→ ↓↓ →→" and troubles(aground)[1..3] == ["aground", "aground"]
-  expect marked(aground, "○").is_empty()
-
-  kept = player.press("f")
-  expect tide_on(kept) == "→→ ↑↑ →→" and troubles(kept)[..3] == ["aground", "", "aground"]
-  expect sidebar(kept, 8).contains(", 3 and")
-  expect tide_on(player.press("3")) == "→→ ↑↑"
-}
-
-test "○ and ☆ keep the water's color" {
-  var player = Player { ..Player.new(6), palette: each(ColorSupport.ansi16, ColorSupport.ansi256) }
-  _ = player.press("1" + steering(place(3, 8), place(8, 3)) + "\rff2")
-  of_cutter = player.look()
-  _ = player.press(shift_tab)
-  of_skiff = player.look()
-  outlined = marked(of_skiff.text(), "○") + marked(of_skiff.text(), "☆")
-  expect outlined.any(square => drawn_on(of_cutter.text(), square, 0) == "   ")
-  (with_marks, without) =
-    (screen_checks.styles_of_squares(of_skiff), screen_checks.styles_of_squares(of_cutter))
-  for square in outlined { expect with_marks[square] == without[square] }
-}
-
-test "☆ shows where a boat could deliver next turn, and s goes there" {
-  var player = Player.new(6)
-  before = player.press("1" + steering(place(3, 8), place(8, 3)) + "\r")
-  expect player.app.boat == 1
-  expect player.press("fs").contains("The cutter has no ☆ to go to.")
-
-  screen = player.press("f2{shift_tab}")
-  expect tide_on(screen) == "→→ ↓↓ ↑" and marked(screen, "☆") == [place(10, 4), place(11, 4)]
-  aimed = player.press("s")
-  expect player.app.cursor == place(10, 4) and aimed.contains("could deliver here for 2 points.")
-  expect player.press("e") == aimed and player.press("u") == aimed
-
-  expect player.press("\r") == before
-  expect player.app.boat == 1 and not player.app.game.boats[1].has_sailed
-  expect drawn_on(player.press("u"), place(3, 8), 1) == `\1/`
-}
-
-test "the master's turn has passed once a card is added, and the forecast always opens afresh" {
-  var player = Player.new(6)
-  answered = player.press("2ffff")
-  expect tide_on(answered) == "↑ ↑↑↑" and troubles(answered)[4] == "stranded 2"
-  screen = player.press("1")
-  expect troubles(screen)[4] == "stranded 1" and not screen.contains("stranded!")
-  expect not player.press("?").contains("Round 1 of")
-  expect player.press(each("\r", " ", "?", "\x1b")) == screen
-
-  _ = player.press("\x1b")
-  afresh = player.press("f")
-  expect tide_on(afresh) == "↑ →→→" and not afresh.contains("┃")
-}
-
-test "trying every pair of cards in every round shows true screens, and changes nothing" {
-  set_time_limit(120s)
-  seed = u64(each(0..3))
-  var curious = Player.new(seed), plain = Player.new(seed)
-  while not plain.app.game.is_over() {
-    plans.make_planned_moves(edit curious.app)
-    plans.make_planned_moves(edit plain.app)
-    if plain.app.game.round() < 16 {
-      for _ in 0..4 {
-        for keys in ["f", "1\t", "2\ts", "3\t", "4\tl"] { _ = curious.checked(keys) }
-      }
-
-      expect curious.app.forecast is not none
-      _ = curious.press("\x1b")
-    }
-
-    expect curious.press("e\r") == plain.press("e\r") and curious.app == plain.app
-  }
-}
-
-test "two deals that differ only in their piles have the same forecasts" {
-  (seed, twin_seed) = each((1975, 61626), (48018, 93936))
-  var player = Player.new(u64(seed)), twin = Player.new(u64(twin_seed))
-  card = "{each(1..=4)}"
-  expect player.press(card) == twin.press(card)
-  for _ in 0..4 {
-    for keys in ["f", "1\t", "2\t", "3\t", "4\t"] { expect player.press(keys) == twin.press(keys) }
-  }
-
-  _ = player.press("\re\r")
-  _ = twin.press("\re\r")
-  expect Side.all.any(side => player.app.game.hand(side) != twin.app.game.hand(side))
-}
-
-test "Esc, Enter and Space close the forecast, and leave all as it was" {
-  var player = at_stage(each(Stage.all.filter(stage => stage.can_open_forecast())), seed: 6)
-  screen = player.press("")
-  before = copy player.app
-  for keys in ["f", "f", "4", "\t", "l", "k", shift_tab, "s", "1"] { _ = player.checked(keys) }
-  expect player.press(each("\x1b", "\r", " ")) == screen and player.app == before
-}
-
-test "no other key does anything in the forecast" {
-  var player = Player.new(6)
-  _ = player.press("1k\rff")
-  before = copy player.app
-  listening = "1234fhjkls?q\t\r \x1b{ctrl_c}"
-  for key in keys_except([]).filter(key => key.size == 1 and not listening.contains(key)) {
-    _ = player.press(key)
-    expect (key, player.app == before) == (key, true)
-  }
-}
-
-test "round 15 has a forecast, which waits behind a small terminal and q, and round 16 has none" {
-  var player = Player.new(u64(each(0..3)))
-  _ = player.press("1e\r".repeat(14) + "1")
-  tide = player.app.game.played.last_items(2).map(card => card.arrows())
-  screen = player.press("f")
-  expect tide_on(screen) == "{tide.join(" ")} {player.app.game.hand(:master)[0].arrows()}"
-
-  _ = player.resize(60, 20)
-  _ = player.press("f2\x1b")
-  expect player.resize(80, 24) == screen
-  expect player.press("q").contains("Abandon") and player.press("n") == screen
-
-  last = player.press("\re\r" + each("", "1") + "f")
-  expect last.contains("You have no next turn.") and not last.contains("Forecast")
-  expect last.contains("Round 16 of") and marked(last, "?").is_empty()
-  for row in 5..8 { expect not sidebar(last, row).contains("?") }
-}
-
-test "? marks where a boat could be stuck next turn, and the advice names the card" {
-  var player = Player.new(21)
-  (cutter, barge) = (place(3, 2), place(2, 5))
-  screen = player.press("1")
-  expect sidebar(screen, 14) == "Holds ↓↓ ↓ →→ ←←←"
-  expect [5, 6, 7].map(row => sidebar(screen, row).ends_with("?")) == [false, true, true]
-  expect [place(3, 8), cutter, barge].map(square => drawn_on(screen, square, 0).char_list()[1])
-    == ['▌', '?', '?']
-  expect player.press(shift_tab).contains("The master's →→ could leave it stuck.")
-
-  selected = player.press(shift_tab)
-  expect selected.contains("Enter keeps the cutter here. The master's ↓↓ could leave it stuck.")
-  others = marked(selected, "·") + marked(selected, "★")
-  expect others.size == 9 and others.count(square => marked(selected, "?").has(square)) == 7
-  for square in [place(6, 3), place(7, 3)] { expect drawn_on(selected, square, 0) == " · " }
-
-  sailed = player.press(steering(cutter, place(6, 3)) + "\r")
-  expect drawn_on(sailed, place(6, 3), 0).starts_with("◢▌") and not sidebar(sailed, 6).contains("?")
-  forecast = player.press("f4")
-  expect tide_on(forecast) == "→→ ↓↓ →→→" and troubles(forecast)[2] == "stranded 2"
-}
-
-test "the advice names the card for a boat that isn't selected, or has sailed" {
-  var player = Player.new(21)
-  line = "The master's →→ could leave your barge stuck."
-  expect player.press("1" + steering(place(3, 8), place(2, 5))).contains("Depth 3. {line}")
-  expect player.press("\r").contains("Another boat is there.")
-  expect player.press("\t\r\t\r\r").contains("Press Enter to end your turn. {line}")
-}
-
-// Returns true if, once the master has played this card, one that the player kept frees the boat.
-fn can_sail_after(take app: App, id: BoatId, answer: Slot) -> Bool {
-  kept = [0, 1, 2, 3].filter(slot => app.game.slot != slot)
-  app.end_turn()
-  app.select_card(answer)
-  app.end_turn()
-  for slot in kept {
-    app.select_card(slot)
-    if app.game.hindrance(id) is none { return true }
-  }
-
-  false
-}
-
-// The boats stay put here, so they're often aground or stranded.
-test "a boat that's afloat and unmarked can be kept afloat and unstranded, whatever the master plays" {
-  var player = Player.new(u64(each(0, 1, 2, 13, 21, 22))), checked = 0
-  while player.app.game.round() < 16 {
-    for slot in [3, 2, 1, 0] {
-      screen = player.press("{slot + 1}")
-      for id in 0..3 {
-        if not drawn_on(screen, player.app.game.boats[id].square, 0).starts_with("◢▌") { continue }
-        for answer in 0..4 { expect can_sail_after(player.app, id, answer) }
-        checked += 1
-      }
-    }
-
-    _ = player.press("e\r")
-  }
-
-  expect checked > 0
 }
 
 // With seed 6 the player holds →→, ↑, →→ and ←←. This sails the skiff and the cutter with the
@@ -735,50 +422,6 @@ test "a boat that the new card grounds or strands where it began loses its move,
     each(("2", 1, "aground", place(3, 2)), ("4", 2, "stranded 2", place(2, 5)))
   expect troubles(player.checked(key))[id] == trouble
   expect player.squares()[id] == start and not player.app.game.boats[id].has_sailed
-}
-
-test "a boat that can reach no square but its own is hemmed in, and Enter keeps it there" {
-  var player = Player.new(18)
-  expect sidebar(player.checked("1"), 7).ends_with("range 3")
-  expect sidebar(player.checked("f2"), 7).ends_with("hemmed in")
-  _ = player.press("\re\r")
-  for card in 1..=4 {
-    expect sidebar(player.checked("{card}"), 7).contains("hemmed in")
-  }
-
-  // One of those cards hindered the skiff, which left the cutter selected.
-  screen = player.checked("\t")
-  expect sidebar(screen, 5).contains("range 4") and sidebar(screen, 6).contains("range 3")
-  expect player.app.boat == 2
-  expect sailed(player.checked("\r"))[2] and player.squares()[2] == place(2, 5)
-
-  // It still comes after the cutter.
-  _ = player.checked("u\t\r\r")
-  expect player.app.boat == 2 and not player.app.has_finished_sailing()
-}
-
-test "a row shows a range just if its boat has a way out, for either side and in a forecast" {
-  set_time_limit(120s)
-  var hemmed_in = Set<Text>()
-  for seed in [18, 21, 22] {
-    var player = Player.new(u64(seed))
-    while player.app.game.round() < 16 {
-      if player.checked("1").contains("hemmed in") { hemmed_in.add("player") }
-      if player.checked("f2").contains("hemmed in") { hemmed_in.add("forecast") }
-      _ = player.press("\re")
-      player.wait(card_pause)
-      if player.checked("").contains("hemmed in") { hemmed_in.add("master") }
-      _ = player.press("\r")
-    }
-  }
-
-  expect hemmed_in.keys().sorted() == ["forecast", "master", "player"]
-}
-
-test "f does nothing once the game is over" {
-  var player = Player.new()
-  screen = player.press("1e\r".repeat(16))
-  expect player.press("f") == screen
 }
 
 test "the arrows and hjkl both steer, and Enter and Space both sail" {
