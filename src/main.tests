@@ -27,6 +27,17 @@ test "Ctrl-C isn't a success" {
   expect main() == 130
 }
 
+test "Ctrl-C only ends the program if it doesn't come together with Esc" {
+  run_as_written()
+  Env.arguments = ["--seed", "6"]
+  Stdin.after(1s, "\r1f")
+  Stdin.after(2s, "\x1bx")
+  Stdin.after(3s, "\x1b\x03")
+  (last_key, status) = each(("q", 0), ("\x03", 130))
+  Stdin.after(4s, last_key)
+  expect main() == status
+}
+
 test "the terminal is put back after SIGTERM" {
   run_as_written()  // If the signal were lost, the program would rightly keep running.
   Signals.after(1s, :term)

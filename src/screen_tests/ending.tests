@@ -73,3 +73,21 @@ test "the verdict follows the score when the player wins or draws too" {
     seed += 1
   }
 }
+
+test "the closing box has room for the largest seed, and n then deals seed 0" {
+  var player = Player.new(18446744073709551615)
+  screen = player.checked("1e\r".repeat(16))
+  for line in ["The harbor master wins, 44 to 0.", "with --seed 18446744073709551615"] {
+    expect screen.contains("│ {line.pad_end(38)} │")
+  }
+
+  var fresh = Player.new(0)
+  expect player.checked("n") == fresh.press("")
+  expect player.app.game.hand(:player).map(card => card.arrows()) == ["↑↑", "←←←", "←", "↓↓"]
+}
+
+test "the master wins by known scores against a player who never sails" {
+  (seed, score) = each((1, 42), (2, 36), (3, 45), (4, 51), (5, 44))
+  var player = Player.new(u64(seed))
+  expect player.checked("1e ".repeat(16)).contains("The harbor master wins, {score} to 0.")
+}

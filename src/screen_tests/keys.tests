@@ -1,5 +1,5 @@
 // The keys that aim and sail, and the forms in which a terminal can send a key.
-import ./keyboard { down, game_keys, left, right, shift_tab, steering, up }
+import ./keyboard { ctrl_c, down, game_keys, left, right, shift_tab, steering, up }
 import ./playing { Player }
 import ./reading { drawn_on, place, sidebar, tide_on }
 import ./stages { in_each_situation }
@@ -84,4 +84,15 @@ test "Esc and any key but Tab do the same together as apart, at every stage" {
     expect (key, player.outcome_of(["\x1b{key}"]) == player.outcome_of(["\x1b", key]))
       == (key, true)
   }
+}
+
+test "Esc together with Ctrl-C, or with a key that the game has no use for, does nothing" {
+  var player = Player.new(6)
+  screen = player.checked("1f")
+  for key in ["x", ctrl_c] {
+    expect player.checked("\x1b{key}") == screen and not player.session.has_quit()
+  }
+
+  _ = player.press(ctrl_c)
+  expect player.session.has_quit()
 }

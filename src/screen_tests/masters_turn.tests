@@ -50,3 +50,11 @@ test "no key plays for the master, or takes back what it has done, at any moment
     player.wait(card_pause)
   }
 }
+
+test "a forecast shows no wake, which is back once the card is taken back" {
+  var player = Player.new(6)
+  wake = marked(player.checked("1e\r"), "~~~")
+  forecast = player.checked("1f")
+  expect wake.size == 8 and forecast.contains("Forecast") and marked(forecast, "~~~").is_empty()
+  expect marked(player.checked("\ru"), "~~~") == wake
+}
