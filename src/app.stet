@@ -8,8 +8,9 @@ import ./chart { Pier, Square }
 import ./fleet { Boat, BoatId, Side }
 import ./game as rules { Game }
 import ./lookahead
-import ./master { Move }
+import ./master
 import ./news
+import ./steps { Move }
 import ./wind { Card }
 
 // A move of the master's that's being shown. The boat is drawn at `route[at]`, and it only moves in
@@ -64,7 +65,7 @@ pub type App {
   claim has_one_card_since(@game, @turn_start)
   // The player's game is always the selected card and then the remembered moves, one to a boat.
   claim if @game.turn % 2 == 0 and @game.slot is some(slot) {
-    master.after_card(@turn_start, slot) is some(fresh) and @game == after_trying(fresh, @moves)
+    steps.after_card(@turn_start, slot) is some(fresh) and @game == after_trying(fresh, @moves)
   }
   claim are_of_different_boats(@moves)
   // No other action remembers a move, or forgets one.
@@ -200,7 +201,7 @@ pub fn danger_comes_true(app: App, id: BoatId, answer: Slot) -> Bool {
   claim result
 
   (was_shown, warning) = (app.is_in_danger(id), app.warning(id, app.game.boats[id].square))
-  var game = after_turn(app.game) else return false
+  var game = steps.after_turn(app.game) else return false
   (hand, wait) = (game.hand(:master), game.boats[id].stranded_turns)
   game.play(answer) catch _ { return false }
   is_stranded = game.boats[id].stranded_turns > wait
@@ -257,7 +258,7 @@ pub fn App.select_card(edit self, slot: Slot) {
 
   // With another, it's as if it had come first and the same moves been tried. None is forgotten.
   claim if succeeds and old @game.slot != slot {
-    master.after_card(@turn_start, slot) is some(fresh)
+    steps.after_card(@turn_start, slot) is some(fresh)
       and @game == after_trying(fresh, old @moves)
       and @moves == old @moves
   }
@@ -282,9 +283,9 @@ pub fn App.select_card(edit self, slot: Slot) {
 
 // Plays the card, and then makes each move in turn, unless the rules refuse it.
 fn replay(start: Game, slot: Slot, moves: [Move]) -> Game {
-  claim succeeds == (master.after_card(start, slot) is not none)
+  claim succeeds == (steps.after_card(start, slot) is not none)
   claim if succeeds {
-    master.after_card(start, slot) is some(fresh) and result == after_trying(fresh, moves)
+    steps.after_card(start, slot) is some(fresh) and result == after_trying(fresh, moves)
   }
 
   var game = copy start
@@ -304,7 +305,7 @@ spec fn after_trying(game: Game, moves: [Move]) -> Game {
 
   move = moves.last() else return game
   before = after_trying(game, moves[..moves.size - 1])
-  master.after_move(before, move) else before
+  steps.after_move(before, move) else before
 }
 
 // Forgetting a move that was dropped changes nothing for the others.
@@ -323,7 +324,7 @@ proof fn last_kept_move_is_final(game: Game, moves: [Move], at: Int) {
   require end.boats[moves[at].boat].has_sailed and not game.boats[moves[at].boat].has_sailed
   require every later in at + 1..moves.size { not end.boats[moves[later].boat].has_sailed }
 
-  claim master.after_move(after_trying(game, moves[..at]), moves[at]) == end
+  claim steps.after_move(after_trying(game, moves[..at]), moves[at]) == end
 
   if at + 1 < moves.size { last_kept_move_is_final(game, moves[..moves.size - 1], at) }
 }
@@ -405,7 +406,7 @@ pub fn App.sail(edit self) {
     return
   }
 
-  proof if @game.slot is some(slot) and master.after_card(@turn_start, slot) is some(fresh) {
+  proof if @game.slot is some(slot) and steps.after_card(@turn_start, slot) is some(fresh) {
     dropped_move_is_idle(fresh, @moves, @boat)
   }
 
@@ -420,7 +421,7 @@ pub fn App.undo(edit self) {
   require @forecast is none
   claim @turn_start == old @turn_start
   claim if (old self).last_kept() is some(at) {
-    master.after_move(@game, old @moves[at]) == old @game
+    steps.after_move(@game, old @moves[at]) == old @game
       and @boat == old @moves[at].boat
       and @moves == (old @moves)[..at]
   } else {
@@ -430,7 +431,7 @@ pub fn App.undo(edit self) {
   claim @kept_count() == max((old self).kept_count() - 1, 0)
 
   if @game.slot is some(slot) and @last_kept() is some(at) {
-    proof if master.after_card(@turn_start, slot) is some(fresh) {
+    proof if steps.after_card(@turn_start, slot) is some(fresh) {
       last_kept_move_is_final(fresh, @moves, at)
     }
 
@@ -509,15 +510,9 @@ pub fn App.end_turn(edit self) {
       and every id: BoatId { @game.boats[id].square == old @game.boats[id].square }
   }
 
-  claim if old @game.slot is not none { after_turn(old @game) == @game }
+  claim if old @game.slot is not none { steps.after_turn(old @game) == @game }
 
   @pass_the_turn() catch refusal { @notice = :refusal(refusal.message) }
-}
-
-// Only the prover uses this. It returns none if the rules refuse.
-fn after_turn(take game: Game) -> Game? {
-  game.end_turn() catch _ { return none }
-  game
 }
 
 fn App.pass_the_turn(edit self) {

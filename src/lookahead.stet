@@ -5,8 +5,8 @@ import ./cards { Slot }
 import ./chart { Square }
 import ./fleet { BoatId }
 import ./game as rules { Game }
-import ./master { Move }
 import ./sailing { Draft }
+import ./steps { Move }
 import ./wind { Card, Tide }
 
 // Returns true if the player has selected a card, and has another turn to come.

@@ -7,8 +7,8 @@ import ./chart { Pier, Square }
 import ./fleet { Boat, BoatId, Kind, Side }
 import ./game as rules { Game }
 import ./sailing { Heading }
+import ./steps { Move }
 
-pub data Move { boat: BoatId, to: Square }
 pub data Plan { slot: Slot, moves: List<Move> }
 
 // These weights are in squares of progress.
@@ -42,19 +42,8 @@ pub fn plan_turn(game: Game) -> Plan {
 
 // Returns the game after a card and some moves, or none if the rules refuse any of them.
 spec fn outcome(game: Game, slot: Slot, moves: [Move]) -> Game? {
-  move = moves.last() else return after_card(game, slot)
-  after_move(try outcome(game, slot, moves[..moves.size - 1]), move)
-}
-
-// These return none if the rules refuse.
-pub fn after_card(take game: Game, slot: Slot) -> Game? {
-  game.play(slot) catch _ { return none }
-  game
-}
-
-pub fn after_move(take game: Game, move: Move) -> Game? {
-  game.sail(move.boat, move.to) catch _ { return none }
-  game
+  move = moves.last() else return steps.after_card(game, slot)
+  steps.after_move(try outcome(game, slot, moves[..moves.size - 1]), move)
 }
 
 // A copy of the game, with the moves that have been tried on it.
@@ -65,7 +54,7 @@ fn Trial.new(game: Game, slot: Slot) -> Trial {
   claim never panics
   claim terminates
 
-  Trial { game: after_card(game, slot) else panic("the game was waiting for a card") }
+  Trial { game: steps.after_card(game, slot) else panic("the game was waiting for a card") }
 }
 
 // A boat that can't sail is left where it is.
@@ -82,7 +71,7 @@ fn Trial.with_best_move(take self, id: BoatId) -> Trial {
 
   if best_square(@game, id) is some(to) {
     move = Move { boat: id, to }
-    @game = after_move(@game, move) else panic("a boat can sail to any of its destinations")
+    @game = steps.after_move(@game, move) else panic("a boat can sail to any of its destinations")
     @moves.push(move)
   }
 

@@ -21,7 +21,7 @@ proof fn no_move_beats_the_best(game: Game, slot: Slot, move: Move, other: Game)
 
   start = Trial(game, slot)
   prove outcome(game, slot, []) == start.game
-  prove after_move(start.game, move) == other
+  prove steps.after_move(start.game, move) == other
 
   // Until a boat delivers nothing moves, and each boat earns more than those that go after it.
   after_barge = start.with_best_move(5)

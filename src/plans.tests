@@ -3,7 +3,8 @@
 import ./app { App }
 import ./chart { column_of, row_of }
 import ./game { Game }
-import ./master { Move }
+import ./master
+import ./steps { Move }
 
 // Plays the mover's whole turn as the master would, by the rules alone.
 pub fn play_planned_turn(edit game: Game) {

@@ -1,7 +1,7 @@
 // Compares random turns with a plain model, which shares no code with the app.
 import ../cards { Slot }
 import ../game { Game }
-import ../master { Move }
+import ../steps { Move }
 import ./keyboard { shift_tab }
 import ./playing { Player }
 
