@@ -3,6 +3,8 @@
 // Selecting a card really plays it, on the game that the screen shows. So there's no separate
 // preview that could disagree with the rules, and changing one's mind plays the turn again.
 // A forecast really plays its cards too, but on a copy that's only drawn.
+part app_proofs
+
 import ./cards { Slot }
 import ./chart { Pier, Square }
 import ./fleet { Boat, BoatId, Side }
@@ -10,6 +12,7 @@ import ./game as rules { Game }
 import ./lookahead
 import ./master
 import ./news
+import ./replay { after_trying, are_of_different_boats, replay }
 import ./steps { Move }
 import ./wind { Card }
 
@@ -100,12 +103,6 @@ spec fn has_one_card_since(game: Game, start: Game) -> Bool {
   game.played == start.played + [start.hand(start.mover())[slot]] and game.has_same_cards(start)
 }
 
-spec fn are_of_different_boats(moves: [Move]) -> Bool {
-  every later in 0..moves.size {
-    every earlier in 0..later { moves[earlier].boat != moves[later].boat }
-  }
-}
-
 const own_boats = fleet.boats_of(:player)
 
 pub fn App.new(seed: u64) -> App {
@@ -192,41 +189,6 @@ pub fn App.could_be_stuck(self, id: BoatId) -> Bool {
   @caution(id, @game.boats[id].square) is not none
 }
 
-// Only the prover uses this. It ends the player's turn and lets the master answer with any card: a
-// boat that wasn't shown in danger is never stranded, and one that was is stranded by a card that
-// the master holds. That covers boats that haven't sailed, are aground or are stranded already.
-pub fn danger_comes_true(app: App, id: BoatId, answer: Slot) -> Bool {
-  require app.is_players_turn() and app.game.slot is not none and id < 3
-  require app.game.round() < 16 and app.forecast is none
-  claim result
-
-  (was_shown, warning) = (app.is_in_danger(id), app.warning(id, app.game.boats[id].square))
-  var game = steps.after_turn(app.game) else return false
-  (hand, wait) = (game.hand(:master), game.boats[id].stranded_turns)
-  game.play(answer) catch _ { return false }
-  is_stranded = game.boats[id].stranded_turns > wait
-  if not was_shown { return not is_stranded }
-  gale = warning else return false
-  hand.has(gale) and (is_stranded or hand[answer] != gale)
-}
-
-// If the turn ends with a boat afloat, unstranded and unmarked, then whatever card the master plays
-// and wherever it sails, a card that the player kept leaves that boat afloat and unstranded. It may
-// still be hemmed in.
-pub proof fn unmarked_boat_can_sail(app: App, id: BoatId, answer: Slot, moves: [Move]) {
-  require app.is_players_turn() and app.game.slot is not none and id < 3
-  require app.game.round() < 16 and app.forecast is none
-  require app.game.is_afloat(id) and app.game.boats[id].stranded_turns == 0
-  require not app.is_in_danger(id) and not app.could_be_stuck(id)
-  claim any next: Slot {
-    app.game.slot != next
-      and lookahead.played_on(app.game, answer, moves, next) is some(later)
-      and later.hindrance(id) is none
-  }
-
-  lookahead.unthreatened_boat_can_sail(app.game, id, answer, moves)
-}
-
 // Returns true if a card is selected and no boat is left to sail.
 pub fn App.has_finished_sailing(self) -> Bool {
   @game.slot is not none and own_boats.all(id => @game.hindrance(id) is not none)
@@ -279,54 +241,6 @@ pub fn App.select_card(edit self, slot: Slot) {
   @game = replay(@turn_start, slot, @moves)
   @skip_hindered_boat()
   @notice = if @moves.is_empty() { none } else { :moves_kept(@kept_count()) }
-}
-
-// Plays the card, and then makes each move in turn, unless the rules refuse it.
-fn replay(start: Game, slot: Slot, moves: [Move]) -> Game {
-  claim succeeds == (steps.after_card(start, slot) is not none)
-  claim if succeeds {
-    steps.after_card(start, slot) is some(fresh) and result == after_trying(fresh, moves)
-  }
-
-  var game = copy start
-  game.play(slot)
-  for move in moves {
-    game.sail(move.boat, move.to) catch _ { continue }
-  }
-
-  game
-}
-
-// The rule for carrying moves over: each is tried in order, and a refused one changes nothing.
-spec fn after_trying(game: Game, moves: [Move]) -> Game {
-  claim every id: BoatId {
-    result.boats[id] == game.boats[id] or moves.any(move => move.boat == id)
-  }
-
-  move = moves.last() else return game
-  before = after_trying(game, moves[..moves.size - 1])
-  steps.after_move(before, move) else before
-}
-
-// Forgetting a move that was dropped changes nothing for the others.
-proof fn dropped_move_is_idle(game: Game, moves: [Move], id: BoatId) {
-  require not after_trying(game, moves).boats[id].has_sailed
-  claim after_trying(game, moves.filter(move => move.boat != id)) == after_trying(game, moves)
-
-  if moves.size > 0 { dropped_move_is_idle(game, moves[..moves.size - 1], id) }
-}
-
-// The last move that's kept is the last to change the game.
-proof fn last_kept_move_is_final(game: Game, moves: [Move], at: Int) {
-  spec end = after_trying(game, moves)
-
-  require 0 <= at < moves.size and are_of_different_boats(moves)
-  require end.boats[moves[at].boat].has_sailed and not game.boats[moves[at].boat].has_sailed
-  require every later in at + 1..moves.size { not end.boats[moves[later].boat].has_sailed }
-
-  claim steps.after_move(after_trying(game, moves[..at]), moves[at]) == end
-
-  if at + 1 < moves.size { last_kept_move_is_final(game, moves[..moves.size - 1], at) }
 }
 
 spec fn is_unmoved(game: Game, start: Game) -> Bool {
@@ -407,7 +321,7 @@ pub fn App.sail(edit self) {
   }
 
   proof if @game.slot is some(slot) and steps.after_card(@turn_start, slot) is some(fresh) {
-    dropped_move_is_idle(fresh, @moves, @boat)
+    replay.dropped_move_is_idle(fresh, @moves, @boat)
   }
 
   @moves.retain(move => move.boat != @boat)
@@ -432,7 +346,7 @@ pub fn App.undo(edit self) {
 
   if @game.slot is some(slot) and @last_kept() is some(at) {
     proof if steps.after_card(@turn_start, slot) is some(fresh) {
-      last_kept_move_is_final(fresh, @moves, at)
+      replay.last_kept_move_is_final(fresh, @moves, at)
     }
 
     @boat = @moves[at].boat
@@ -451,46 +365,6 @@ fn App.last_kept(self) -> Int? {
   claim (result is none) == (@kept_count() == 0)
 
   @moves.find_last_where(move => @game.boats[move.boat].has_sailed)
-}
-
-// Only the prover uses this. After any change of card, one undo for each move that was kept and one
-// for the card bring back the game and the wake as they were when the turn began.
-pub fn undo_restores_the_turn(take app: App, slot: Slot) -> Bool {
-  require app.is_players_turn() and app.forecast is none
-  claim result
-
-  start = (copy app.turn_start, copy app.wake)
-  app.select_card(slot) catch _ { return false }
-  kept = app.kept_count()
-  for undone in 0..kept {
-    invariant app.kept_count() == kept - undone
-
-    app.undo()
-  }
-
-  app.undo()
-  (app.game, app.wake) == start
-}
-
-// Only the prover uses this. Looking at other cards costs nothing: back at the card that the player
-// had, all is as they left it but for the selected boat, the cursor and the advice.
-pub fn returning_restores_the_moves(take app: App, others: [Slot], slot: Slot) -> Bool {
-  require app.is_players_turn() and app.forecast is none and app.game.slot == slot
-  require others.size > 0 and others.first() != slot and others.last() != slot
-  require every at in 1..others.size { others[at - 1] != others[at] }
-  claim result
-
-  left = copy app
-  for at, other in others {
-    invariant app.game.slot == if at == 0 { slot } else { others[at - 1] }
-    invariant app
-      == App { ..left, game: app.game, boat: app.boat, cursor: app.cursor, notice: app.notice }
-
-    app.select_card(other) catch _ { return false }
-  }
-
-  app.select_card(slot) catch _ { return false }
-  app == App { ..left, boat: app.boat, cursor: app.cursor, notice: app.notice }
 }
 
 // Ends the player's turn, or says why it can't end yet.

@@ -1,4 +1,6 @@
 // The rules of a game. Both sides act only through `play`, `sail` and `end_turn`.
+part game_proofs
+
 import random
 import ./cards { Cards, Slot }
 import ./chart { Pier, Square }
@@ -76,11 +78,6 @@ spec fn times_played(played: [Card], side: Side, card: Card) -> Int {
   latest = played.last() else return 0
   is_match = latest == card and (side is :player) == (played.size % 2 == 1)
   times_played(played[..played.size - 1], side, card) + if is_match { 1 } else { 0 }
-}
-
-// Neither side ever plays the same gale twice, or any other card three times.
-pub proof fn no_card_is_played_again(game: Game, side: Side, card: Card) {
-  claim times_played(game.played, side, card) <= if card.strength is :gale { 1 } else { 2 }
 }
 
 pub table Refusal | message: Str {
@@ -227,22 +224,6 @@ pub fn Game.stranding_threat(self, boat: Boat, square: Square) -> Card? {
   @hand(boat.side.rival()).first_where(card => {
     card.strength is :gale and strands(card, @tide(), @tide_with(card), boat.kind.draft, square)
   })
-}
-
-// Only the prover uses this. It makes a move and lets the rival answer with any card: a boat that
-// wasn't warned is never stranded, and one that was is stranded by the card that the warning named.
-pub fn warning_comes_true(take game: Game, id: BoatId, to: Square, answer: Slot) -> Bool {
-  claim result
-
-  threat = game.stranding_threat(game.boats[id], to)
-  game.sail(id, to) catch _ { return true }
-  game.end_turn() catch _ { return false }
-  if game.is_over() { return true }
-  hand = game.hand(game.mover())
-  game.play(answer) catch _ { return false }
-  is_stranded = game.boats[id].stranded_turns > 0
-  card = threat else return not is_stranded
-  hand.has(card) and (is_stranded or hand[answer] != card)
 }
 
 // Returns why this boat can't sail at all just now, or none if it can.
