@@ -14,7 +14,6 @@ import ./master
 import ./news
 import ./replay { after_trying, are_of_different_boats, replay }
 import ./steps { Move }
-import ./wind { Card }
 
 // A move of the master's that's being shown. The boat is drawn at `route[at]`, and it only moves in
 // the game when it gets to the end.
@@ -132,61 +131,6 @@ pub fn App.highlights(self) -> List<Square> {
 // the player's next card is added.
 pub fn App.forecast_destinations(self) -> List<Square> {
   if @forecast is none { [] } else { @shown_game().destinations(@boat) }
-}
-
-// Returns the gale to warn the player of, if this boat were to end the turn on `square`.
-pub fn App.warning(self, id: BoatId, square: Square) -> Card? {
-  // The player is warned of every threat to their boats once they've selected a card, so long as
-  // they have another turn to lose, and of nothing else. A forecast has no warnings.
-  claim result
-    == if @forecast is none
-        and id < 3
-        and @game.turn % 2 == 0
-        and @game.slot is not none
-        and @game.turn + 2 < 32 {
-          @game.stranding_threat(@game.boats[id], square)
-        } else {
-          none
-        }
-
-  boat = @game.boats[id]
-  if boat.side is :master or not @is_players_turn() or @game.slot is none { return none }
-  if @game.round() == rules.rounds or @forecast is not none { return none }
-  @game.stranding_threat(boat, square)
-}
-
-pub fn App.is_in_danger(self, id: BoatId) -> Bool {
-  @warning(id, @game.boats[id].square) is not none
-}
-
-// Returns the card that could leave this boat stuck next turn, if it were to end this one on
-// `square`. There's none where there's a warning, or for a boat that's aground or stranded already.
-pub fn App.caution(self, id: BoatId, square: Square) -> Card? {
-  spec has_next_turn = @game.turn % 2 == 0 and @game.slot is not none and @game.turn + 2 < 32
-  spec is_free = @game.boats[id].stranded_turns == 0 and @game.is_afloat(id)
-  claim result
-    == if id < 3
-        and @forecast is none
-        and has_next_turn
-        and is_free
-        and @warning(id, square) is none {
-          lookahead.sticking_threat(@game, id + 1, square)
-        } else {
-          none
-        }
-
-  boat = @game.boats[id]
-  if boat.side is :master or not lookahead.is_possible(@game) or @forecast is not none {
-    return none
-  }
-
-  if boat.stranded_turns > 0 or not @game.is_afloat(id) { return none }
-  if @warning(id, square) is not none { return none }
-  lookahead.sticking_threat(@game, boat.kind.draft, square)
-}
-
-pub fn App.could_be_stuck(self, id: BoatId) -> Bool {
-  @caution(id, @game.boats[id].square) is not none
 }
 
 // Returns true if a card is selected and no boat is left to sail.

@@ -5,6 +5,7 @@ import ./app { App }
 import ./chart { Square }
 import ./fleet { Boat, BoatId, Side }
 import ./game as rules { Game }
+import ./marks
 
 const cell_width = 5
 const cell_height = 2
@@ -88,12 +89,6 @@ fn ground_cell(app: App, game: Game, square: Square, palette: ColorSupport) -> C
   }
 }
 
-// Returns ! if the master could strand the boat on this square, and ? if it could be stuck there.
-fn danger_mark(app: App, id: BoatId, square: Square) -> Str? {
-  if app.warning(id, square) is not none { return "!" }
-  if app.caution(id, square) is none { none } else { "?" }
-}
-
 // A destination is marked ★ if it delivers the cargo. The route to the cursor has larger dots.
 fn highlighted(
   cell: Cell,
@@ -103,10 +98,10 @@ fn highlighted(
   palette: ColorSupport,
 ) -> Cell {
   boat = app.game.boats[app.boat]
-  mark = if fleet.is_berth(square, boat.bound_for) { "★" } else if is_on_route { "●" } else { "·" }
-  warning = danger_mark(app, app.boat, square) else " "
+  dot = if fleet.is_berth(square, boat.bound_for) { "★" } else if is_on_route { "●" } else { "·" }
+  mark = marks.on_square(app, app.boat, square)?.symbol() else " "
   style = highlight_style(palette, app.game.depth(square))
-  Cell { ..cell, top: " {mark}{warning}", style }
+  Cell { ..cell, top: " {dot}{mark}", style }
 }
 
 // A forecast's destinations are hollow, and keep the water's color, so they can't pass for real
@@ -130,7 +125,7 @@ fn boat_cell(app: App, game: Game, id: BoatId) -> Cell {
   is_selected = app.is_players_turn() and id == app.boat
   style = side_style(boat.side)
   Cell {
-    top: "{sail}{danger_mark(app, id, boat.square) else mast}{boat.bound_for.letter}",
+    top: "{sail}{marks.on_boat(app, id)?.symbol() else mast}{boat.bound_for.letter}",
     bottom: hull(boat),
     style: if is_selected { Style { ..style, background: target_color } } else { style },
   }

@@ -53,7 +53,7 @@ fn next_turn(take game: Game, slot: Slot) -> Game {
 
 // Returns the master's first card after which none of the cards that the player keeps would float a
 // boat of this draft on `square`.
-pub fn sticking_threat(game: Game, draft: Draft, square: Square) -> Card? {
+pub fn stuck_threat(game: Game, draft: Draft, square: Square) -> Card? {
   claim result
     == game.hand(:master).first_where(answer => leaves_stuck(game, answer, draft, square))
 

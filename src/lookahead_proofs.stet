@@ -85,7 +85,7 @@ proof fn boat_fares_alike(game: Game, other: Game, slot: Slot, id: BoatId) {
 pub proof fn unthreatened_boat_can_sail(game: Game, id: BoatId, answer: Slot, moves: [Move]) {
   require is_possible(game) and id < 3 and game.boats[id].stranded_turns == 0
   require game.stranding_threat(game.boats[id], game.boats[id].square) is none
-  require sticking_threat(game, id + 1, game.boats[id].square) is none
+  require stuck_threat(game, id + 1, game.boats[id].square) is none
   claim any next: Slot {
     game.slot != next
       and played_on(game, answer, moves, next) is some(later)

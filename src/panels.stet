@@ -5,6 +5,7 @@ import ./app { App, Forecast }
 import ./board
 import ./fleet { BoatId, Side }
 import ./game as rules { Game }
+import ./marks { Mark }
 import ./wind { Tide }
 
 pub const width = 80
@@ -22,7 +23,7 @@ const plain = Style {}
 const muted = Style { dim: true }
 const heading = Style { bold: true }
 const alarm = Style { color: :red, bold: true }
-const caution = Style { color: :magenta, bold: true }
+const mild_alarm = Style { color: :magenta, bold: true }
 const chosen = Style { color: :yellow, bold: true }
 
 // Returns the whole screen.
@@ -161,8 +162,9 @@ fn draw_side(edit frame: Frame, app: App, game: Game, side: Side, top: Int) {
     frame.put(sidebar_column, top + 1 + at, line, if is_selected { chosen } else { plain })
     (state, style) = condition(game, id)
     frame.append(state, style)
-    if app.is_in_danger(id) { frame.put(width - 1, top + 1 + at, "!", alarm) }
-    if app.could_be_stuck(id) { frame.put(width - 1, top + 1 + at, "?", caution) }
+    if marks.on_boat(app, id) is some(mark) {
+      frame.put(width - 1, top + 1 + at, mark.symbol(), mark_style(mark))
+    }
   }
 
   // A boat hides its square's number, and its own row has no room for it.
@@ -171,12 +173,17 @@ fn draw_side(edit frame: Frame, app: App, game: Game, side: Side, top: Int) {
   frame.append("{depths[0]}, {depths[1]} and {depths[2]}", plain)
 }
 
+table mark_style(mark: Mark) -> Style {
+  :stranding(_) => alarm
+  :stuck(_)     => mild_alarm
+}
+
 fn condition(game: Game, id: BoatId) -> (Text, Style) {
   boat = game.boats[id]
   if boat.stranded_turns > 0 { return ("stranded {boat.stranded_turns}", alarm) }
   if not game.is_afloat(id) { return ("aground", alarm) }
   if boat.has_sailed { return ("sailed", muted) }
-  if game.is_hemmed_in(id) { return ("hemmed in", caution) }
+  if game.is_hemmed_in(id) { return ("hemmed in", mild_alarm) }
   passage = game.passage(id) else return ("", plain)
   ("range {passage.range}", plain)
 }
@@ -220,7 +227,7 @@ fn moves_kept_advice(app: App, count: Size) -> Text {
 // Explains the ? on the boat that's under the cursor, whether or not it's selected or has sailed.
 fn stuck_boat_advice(app: App) -> Text? {
   id = try fleet.boats_of(:player).first_where(id => app.game.boats[id].square == app.cursor)
-  card = try app.caution(id, app.cursor)
+  some(:stuck(card)) = marks.on_boat(app, id) else return none
   "The master's {card.arrows()} could leave your {app.game.boats[id].kind.name} stuck."
 }
 
@@ -262,12 +269,11 @@ fn prospect(app: App) -> Text {
     "Enter sails the {boat.kind.name} here."
   }
 
-  if app.caution(app.boat, app.cursor) is some(card) {
-    return "{outcome} The master's {card.arrows()} could leave it stuck."
+  match marks.on_square(app, app.boat, app.cursor) {
+    some(:stranding(gale)) => "{outcome} The master's {gale.title()} would strand it!"
+    some(:stuck(card)) => "{outcome} The master's {card.arrows()} could leave it stuck."
+    none => outcome
   }
-
-  threat = app.warning(app.boat, app.cursor) else return outcome
-  "{outcome} The master's {threat.title()} would strand it!"
 }
 
 fn keys(app: App) -> Str {
