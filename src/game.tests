@@ -194,12 +194,12 @@ test "the first card of a game can't ground a boat" {
   expect game.boats.all(boat => tide.depth(boat.square) >= boat.kind.draft)
 }
 
-test "a boat is warned of a gale just when one would strand it" (seed: u64, slot: Slot) {
+test "a boat is under threat of a gale just when one would strand it" (seed: u64, slot: Slot) {
   var game = Game.new(seed), rng = random.new(seed)
   game.play(slot)
   id = fleet.boats_of(:player)[rng.below(3)]
   to = rng.choice(game.destinations(id)) else panic("the first card grounds no boat")
-  is_warned = game.stranding_threat(game.boats[id], to) is not none
+  is_threatened = game.stranding_threat(game.boats[id], to) is not none
   game.sail(id, to)
   game.end_turn()
 
@@ -210,7 +210,7 @@ test "a boat is warned of a gale just when one would strand it" (seed: u64, slot
     if next.boats[id].stranded_turns > 0 { is_stranded = true }
   }
 
-  expect is_warned == is_stranded
+  expect is_threatened == is_stranded
 }
 
 test "each side plays its own deck, and draws in place of the card that it played" (seed: u64) {

@@ -6,9 +6,9 @@ pub proof fn no_card_is_played_again(game: Game, side: Side, card: Card) {
   claim times_played(game.played, side, card) <= if card.strength is :gale { 1 } else { 2 }
 }
 
-// Makes a move and lets the rival answer with any card: a boat that wasn't warned is never
-// stranded, and one that was is stranded by the card that the warning named.
-pub fn warning_comes_true(take game: Game, id: BoatId, to: Square, answer: Slot) -> Bool {
+// Makes a move and lets the rival answer with any card: a boat that's under no threat is never
+// stranded, and one that's under a gale's is stranded by that gale.
+pub fn stranding_threat_comes_true(take game: Game, id: BoatId, to: Square, answer: Slot) -> Bool {
   claim result
 
   threat = game.stranding_threat(game.boats[id], to)

@@ -82,7 +82,7 @@ proof fn boat_fares_alike(game: Game, other: Game, slot: Slot, id: BoatId) {
 }
 
 // A boat that's under neither threat is afloat and unstranded with a card that the player kept.
-pub proof fn unthreatened_boat_can_sail(game: Game, id: BoatId, answer: Slot, moves: [Move]) {
+pub proof fn unthreatened_boat_is_unhindered(game: Game, id: BoatId, answer: Slot, moves: [Move]) {
   require is_possible(game) and id < 3 and game.boats[id].stranded_turns == 0
   require game.stranding_threat(game.boats[id], game.boats[id].square) is none
   require stuck_threat(game, id + 1, game.boats[id].square) is none
@@ -103,12 +103,18 @@ pub proof fn unthreatened_boat_can_sail(game: Game, id: BoatId, answer: Slot, mo
   } by {
     if game.slot != next
         and wind.depth_by_rule(game.played + [card, game.hand(:player)[next]], square) > id {
-      floated_boat_can_sail(game, id, answer, moves, next)
+      floated_boat_is_unhindered(game, id, answer, moves, next)
     }
   }
 }
 
-proof fn floated_boat_can_sail(game: Game, id: BoatId, answer: Slot, moves: [Move], next: Slot) {
+proof fn floated_boat_is_unhindered(
+  game: Game,
+  id: BoatId,
+  answer: Slot,
+  moves: [Move],
+  next: Slot,
+) {
   require is_possible(game) and id < 3 and game.boats[id].stranded_turns == 0 and game.slot != next
   require game.stranding_threat(game.boats[id], game.boats[id].square) is none
   require wind.depth_by_rule(
@@ -120,12 +126,12 @@ proof fn floated_boat_can_sail(game: Game, id: BoatId, answer: Slot, moves: [Mov
   spec answered = next_turn(game, answer)
   spec sailed = after_masters_moves(answered, moves)
   spec later = next_turn(sailed, next)
-  unwarned_boat_is_spared(game, id, answer)
+  unthreatened_boat_is_spared(game, id, answer)
   prove later.played == game.played + [game.hand(:master)[answer], game.hand(:player)[next]]
   prove later.is_afloat(id)
 }
 
-proof fn unwarned_boat_is_spared(game: Game, id: BoatId, answer: Slot) {
+proof fn unthreatened_boat_is_spared(game: Game, id: BoatId, answer: Slot) {
   require is_possible(game) and id < 3 and game.boats[id].stranded_turns == 0
   require game.stranding_threat(game.boats[id], game.boats[id].square) is none
   claim next_turn(game, answer).boats[id].stranded_turns == 0

@@ -22,7 +22,7 @@ pub fn stranding_mark_comes_true(app: App, id: BoatId, answer: Slot) -> Bool {
 // If the turn ends with a boat afloat, unstranded and unmarked, then whatever card the master plays
 // and wherever it sails, a card that the player kept leaves that boat afloat and unstranded. It may
 // still be hemmed in.
-pub proof fn unmarked_boat_can_sail(app: App, id: BoatId, answer: Slot, moves: [Move]) {
+pub proof fn unmarked_boat_is_unhindered(app: App, id: BoatId, answer: Slot, moves: [Move]) {
   require app.is_players_turn() and app.game.slot is not none and id < 3
   require app.game.round() < 16 and app.forecast is none
   require app.game.is_afloat(id) and app.game.boats[id].stranded_turns == 0
@@ -33,5 +33,5 @@ pub proof fn unmarked_boat_can_sail(app: App, id: BoatId, answer: Slot, moves: [
       and later.hindrance(id) is none
   }
 
-  lookahead.unthreatened_boat_can_sail(app.game, id, answer, moves)
+  lookahead.unthreatened_boat_is_unhindered(app.game, id, answer, moves)
 }

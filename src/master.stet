@@ -154,11 +154,11 @@ fn delay(game: Game, id: BoatId) -> Int {
 fn square_worth(game: Game, boat: Boat, square: Square) -> Int {
   distance = distances[Int(boat.kind)][Int(boat.bound_for)][square]
   progress = if fleet.is_berth(square, boat.bound_for) { delivery_bonus } else { -distance }
-  (progress - danger(game, boat, square)) * boat.kind.points
+  (progress - exposure_cost(game, boat, square)) * boat.kind.points
 }
 
 // Returns about how much progress the rival's next card could cost a boat on this square.
-fn danger(game: Game, boat: Boat, square: Square) -> Int {
+fn exposure_cost(game: Game, boat: Boat, square: Square) -> Int {
   if game.stranding_threat(boat, square) is not none { return lost_turn + 1 }
   answers = game.hand(boat.side.rival())
   if answers.any(card => game.tide_with(card).depth(square) < boat.kind.draft) { 1 } else { 0 }

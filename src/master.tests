@@ -61,7 +61,7 @@ test "the master only fears a stranding where the player's gale could cause one"
   for square in 0..chart.square_count {
     grounds = gales.map(gale => game.tide_with(gale).depth(square) < 3 <= game.depth(square))
     column = square % 11 + 1
-    is_feared = danger(game, game.boats[5], square) > lost_turn
+    is_feared = exposure_cost(game, game.boats[5], square) > lost_turn
     expect (square, is_feared)
       == (square, (grounds[0] and column >= 7) or (grounds[1] and column <= 5))
   }

@@ -55,15 +55,15 @@ fn game_to_show(app: App) -> Game {
   after_next_card(answered, next)
 }
 
-// A stranding is only worth a warning if the player has another turn to lose.
+// A stranding is only worth a ! if the player has another turn to lose.
 fn has_turn_to_lose(game: Game) -> Bool { game.turn + 2 < 32 }
 
-fn threat_to_show(game: Game, id: BoatId, square: Square) -> Card? {
+fn stranding_card(game: Game, id: BoatId, square: Square) -> Card? {
   if has_turn_to_lose(game) { game.stranding_threat(game.boats[id], square) } else { none }
 }
 
 // A boat has to show ! if ending the turn now would let the master strand it. This plays that out.
-fn needs_warning(app: App, id: BoatId) -> Bool {
+fn needs_stranding_mark(app: App, id: BoatId) -> Bool {
   if id >= 3 or not app.is_players_turn() or not has_turn_to_lose(app.game) { return false }
   if app.forecast is not none { return false }
   var ended = copy app.game
@@ -79,12 +79,12 @@ fn needs_warning(app: App, id: BoatId) -> Bool {
 
 // Returns the card behind the ? that a boat has to show on this square, if it has to show one. This
 // plays out each of the master's cards with each of the player's.
-fn caution_to_show(app: App, id: BoatId, square: Square) -> Card? {
+fn stuck_card(app: App, id: BoatId, square: Square) -> Card? {
   game = app.game
   if id >= 3 or not app.is_players_turn() or not has_turn_to_lose(game) { return none }
   if app.forecast is not none or game.slot is none { return none }
   if game.boats[id].stranded_turns > 0 or game.depth(game.boats[id].square) < id + 1 { return none }
-  if threat_to_show(game, id, square) is not none { return none }
+  if stranding_card(game, id, square) is not none { return none }
   for answer, card in game.hand(:master) {
     answered = after_next_card(game, answer)
     kept = [0, 1, 2, 3].filter(slot => game.slot != slot)
@@ -94,17 +94,17 @@ fn caution_to_show(app: App, id: BoatId, square: Square) -> Card? {
   none
 }
 
-fn needs_caution(app: App, id: BoatId) -> Bool {
-  caution_to_show(app, id, app.game.boats[id].square) is not none
+fn needs_stuck_mark(app: App, id: BoatId) -> Bool {
+  stuck_card(app, id, app.game.boats[id].square) is not none
 }
 
 // Returns the two lines of a boat.
 fn boat_lines(app: App, game: Game, id: BoatId) -> (Text, Text) {
   boat = game.boats[id]
   is_aground = game.depth(boat.square) < id % 3 + 1
-  sail = if needs_warning(app, id) {
+  sail = if needs_stranding_mark(app, id) {
     if boat.stranded_turns > 0 { "×!" } else { "◢!" }
-  } else if needs_caution(app, id) {
+  } else if needs_stuck_mark(app, id) {
     "◢?"
   } else if boat.stranded_turns > 0 {
     "××"
@@ -135,8 +135,8 @@ fn ground_lines(app: App, game: Game, square: Square) -> (Text, Text) {
 fn destination_mark(app: App, square: Square, route: [Square]) -> Text {
   boat = app.game.boats[app.boat]
   mark = if touches(square, boat.bound_for) { "★" } else if route.has(square) { "●" } else { "·" }
-  if caution_to_show(app, app.boat, square) is not none { return " {mark}?" }
-  if threat_to_show(app.game, app.boat, square) is none { " {mark} " } else { " {mark}!" }
+  if stuck_card(app, app.boat, square) is not none { return " {mark}?" }
+  if stranding_card(app.game, app.boat, square) is none { " {mark} " } else { " {mark}!" }
 }
 
 // Checks what's on each square, its color, and whether it has the cursor.
@@ -239,9 +239,9 @@ fn boat_line(app: App, game: Game, id: BoatId) -> Text {
   pointer = if app.is_players_turn() and id == app.boat { "▸" } else { "" }
   line = "{pointer}{name} to {letter(boat.bound_for)}{state}"
 
-  // The warning has the last column, which is right behind the longest state.
-  if needs_caution(app, id) { return "{line} ?" }
-  if not needs_warning(app, id) { return line }
+  // The mark has the last column, which is right behind the longest state.
+  if needs_stuck_mark(app, id) { return "{line} ?" }
+  if not needs_stranding_mark(app, id) { return line }
   if boat.stranded_turns > 0 { "{line}!" } else { "{line} !" }
 }
 
@@ -292,11 +292,11 @@ fn advice_line(app: App) -> Text {
     "{if to == boat.square { "keeps" } else { "sails" }} the {name} here"
   }
 
-  if caution_to_show(app, app.boat, to) is some(card) {
+  if stuck_card(app, app.boat, to) is some(card) {
     return "{depth} Enter {outcome}. The master's {arrows(card)} could leave it stuck."
   }
 
-  threat = threat_to_show(game, app.boat, to) else return "{depth} Enter {outcome}."
+  threat = stranding_card(game, app.boat, to) else return "{depth} Enter {outcome}."
   "{depth} Enter {outcome}. The master's {title(threat)} would strand it!"
 }
 
@@ -305,10 +305,15 @@ fn advice_line(app: App) -> Text {
 fn stuck_boat_line(app: App) -> Text? {
   game = app.game
   id = try game.boats.find_where(boat => boat.square == app.cursor)
-  card = try caution_to_show(app, id, app.cursor)
+  card = try stuck_card(app, id, app.cursor)
   if id == app.boat and not game.boats[id].has_sailed { return none }
-  can_sail = [0, 1, 2].any(other => game.hindrance(other) is none)
-  start = if can_sail { "Depth {game.depth(app.cursor)}." } else { "Press Enter to end your turn." }
+  has_boat_left = [0, 1, 2].any(other => game.hindrance(other) is none)
+  start = if has_boat_left {
+    "Depth {game.depth(app.cursor)}."
+  } else {
+    "Press Enter to end your turn."
+  }
+
   "{start} The master's {arrows(card)} could leave your {["skiff", "cutter", "barge"][id]} stuck."
 }
 
@@ -365,9 +370,9 @@ fn expect_true_panels(screen: Screen, app: App) {
   } else if game.hindrance(app.boat) is none {
     expect advice == advice_line(app)
   } else {
-    can_sail = [0, 1, 2].any(id => game.hindrance(id) is none)
+    has_boat_left = [0, 1, 2].any(id => game.hindrance(id) is none)
     expect advice.starts_with(
-      if can_sail { "Depth {game.depth(app.cursor)}. That boat" } else { "No boat is left" }
+      if has_boat_left { "Depth {game.depth(app.cursor)}. That boat" } else { "No boat is left" }
     )
   }
 }

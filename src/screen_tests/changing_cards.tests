@@ -16,7 +16,7 @@ fn with_two_moves() -> Player {
 
 test "another card keeps the moves, with its own depths, marks and log" {
   var player = with_two_moves()
-  expect player.warned_boats("") == ([1, 2], [1, 2])
+  expect player.stranding_marks("") == ([1, 2], [1, 2])
   screen = player.checked("2")
   expect player.advice() == "Moves kept: 2."
   expect player.squares() == [place(4, 7), place(4, 3), place(2, 5)]
@@ -105,12 +105,12 @@ test "a new card that hinders the selected boat selects the next, or leaves the 
   player.sail_to(place(8, 3))
   _ = player.press("e\r1")
   player.sail_to(place(10, 4))
-  expect player.app.boat == 1 and player.warned_boats("").0.has(0)
+  expect player.app.boat == 1 and player.stranding_marks("").0.has(0)
   expect troubles(player.checked("2"))[1] == "aground" and player.app.boat == 2
   expect player.advice() == "Moves kept: 1."
 
   screen = player.checked("4")
-  expect player.squares()[0] == place(10, 4) and not player.warned_boats("").0.has(0)
+  expect player.squares()[0] == place(10, 4) and not player.stranding_marks("").0.has(0)
   expect sidebar(screen, 4) == "You 2" and troubles(screen)[2] == "stranded 2"
   _ = player.checked("\r")
   expect player.app.is_masters_turn()

@@ -12,8 +12,9 @@ fn Player.blow(edit self, arrows: Str) {
   @app.select_card(slot else panic("that card isn't in the hand"))
 }
 
-// Returns true if, once the master has played this card, one that the player kept frees the boat.
-fn can_sail_after(take app: App, id: BoatId, answer: Slot) -> Bool {
+// Returns true if, once the master has played this card, one that the player kept leaves the boat
+// afloat and unstranded.
+fn is_unhindered_after(take app: App, id: BoatId, answer: Slot) -> Bool {
   kept = [0, 1, 2, 3].filter(slot => app.game.slot != slot)
   app.end_turn()
   app.select_card(answer)
@@ -35,26 +36,26 @@ test "a square that the master could strand a boat on is marked" {
 
 test "a boat that the master could strand where it stands is marked" {
   var player = Player.new(6)
-  expect player.warned_boats("") == ([], [])
-  expect player.warned_boats("1") == ([1, 2], [1, 2])
-  expect player.warned_boats("k\r") == ([0, 1, 2], [0, 1, 2])
+  expect player.stranding_marks("") == ([], [])
+  expect player.stranding_marks("1") == ([1, 2], [1, 2])
+  expect player.stranding_marks("k\r") == ([0, 1, 2], [0, 1, 2])
   expect player.app.game.boats[0].square == place(3, 7)
-  expect player.warned_boats("u") == ([1, 2], [1, 2])
-  expect player.warned_boats("e") == ([], []) and player.app.is_masters_turn()
+  expect player.stranding_marks("u") == ([1, 2], [1, 2])
+  expect player.stranding_marks("e") == ([], []) and player.app.is_masters_turn()
 }
 
 // Boats that stay put are often stranded, which they seldom are in a close game.
-test "the warnings are true of boats that are aground, or still waiting out a stranding" {
+test "the ! is true of boats that are aground, or still waiting out a stranding" {
   var seen = Set<(Bool, Bool, Bool)>()
   for seed in [0, 1, 2, 3, 13, 22] {
     var player = Player.new(u64(seed))
     while not player.app.game.is_over() {
       for slot in [3, 2, 1, 0] {
         _ = player.checked("{slot + 1}")
-        (warned, _) = player.warned_boats("")
+        (on_chart, _) = player.stranding_marks("")
         game = player.app.game
         for id in 0..3 {
-          seen.add((game.boats[id].stranded_turns > 0, game.is_afloat(id), warned.has(id)))
+          seen.add((game.boats[id].stranded_turns > 0, game.is_afloat(id), on_chart.has(id)))
         }
       }
 
@@ -62,11 +63,11 @@ test "the warnings are true of boats that are aground, or still waiting out a st
     }
   }
 
-  // Stranded or not, some boats were aground, some afloat and safe, and some afloat and warned.
-  expect seen.size == 6 and seen.all(((_, is_afloat, is_warned)) => is_afloat or not is_warned)
+  // Stranded or not, some boats were aground, some afloat and safe, and some afloat and marked.
+  expect seen.size == 6 and seen.all(((_, is_afloat, is_marked)) => is_afloat or not is_marked)
 }
 
-test "there's no warning of a gale that would only leave the boat aground" {
+test "there's no ! for a gale that would only leave the boat aground" {
   var player = Player.new(335)
   square = place(4, 3)
   player.blow("↑↑↑")
@@ -80,7 +81,7 @@ test "there's no warning of a gale that would only leave the boat aground" {
   screen = player.press("{shift_tab}j")
   expect drawn_on(screen, square, 0) == " ●?" and not screen.contains("would strand it")
   expect drawn_on(player.press("\r"), square, 0).starts_with("◢?")
-  expect [0, 1, 2, 3].any(answer => not can_sail_after(player.app, 2, answer))
+  expect [0, 1, 2, 3].any(answer => not is_unhindered_after(player.app, 2, answer))
   _ = player.press("e")
   player.blow("←←←")
   screen_after = player.press("")
@@ -88,7 +89,7 @@ test "there's no warning of a gale that would only leave the boat aground" {
   expect not screen_after.contains("stranded")
 }
 
-test "a position that has warnings in round 15 has none in round 16" {
+test "a position that has ! in round 15 has none in round 16" {
   var player = Player.new(127)
   for _ in 0..13 { player.play_round_well() }
 
@@ -107,7 +108,7 @@ test "a position that has warnings in round 15 has none in round 16" {
   expect tops(earlier).has(" ·!") and tops(earlier).any(top => top.starts_with("◢!"))
   expect last.contains("Round 16 of") and not last.contains("would strand it")
   expect tops(last) == tops(earlier).map(top => top.replace("◢!", "◢▌").replace("!", " "))
-  expect player.warned_boats("") == ([], [])
+  expect player.stranding_marks("") == ([], [])
 
   // A gale would still strand the skiff, where it stands and where it could deliver.
   (game, berth) = (player.app.game, place(2, 9))
@@ -155,7 +156,7 @@ test "a boat that's afloat and unmarked can be kept afloat and unstranded, whate
       screen = player.press("{slot + 1}")
       for id in 0..3 {
         if not drawn_on(screen, player.app.game.boats[id].square, 0).starts_with("◢▌") { continue }
-        for answer in 0..4 { expect can_sail_after(player.app, id, answer) }
+        for answer in 0..4 { expect is_unhindered_after(player.app, id, answer) }
         checked += 1
       }
     }

@@ -79,7 +79,7 @@ pub fn Player.play_round_well(edit self) {
 pub fn Player.squares(self) -> List<Square> { @app.game.boats[..3].map(boat => boat.square) }
 
 // Returns the boats that show ! on the chart, and those that show it in the sidebar.
-pub fn Player.warned_boats(edit self, keys: Str) -> (List<Int>, List<Int>) {
+pub fn Player.stranding_marks(edit self, keys: Str) -> (List<Int>, List<Int>) {
   screen = @press(keys)
   ids = List.filled_by(6, id => id)
   on_chart = ids.filter(id => drawn_on(screen, @app.game.boats[id].square, 0).contains("!"))
