@@ -9,6 +9,7 @@ import ./lookahead
 import ./master
 import ./news
 import ./replay { after_trying, are_of_different_boats, replay }
+import ./scene { Scene }
 import ./steps { Move }
 
 // What the advice says of the last key: why it did nothing, or how many moves it carried over.

@@ -43,8 +43,7 @@ pub fn App.move_cursor(edit self, dx: Int, dy: Int) {
 // Moves the cursor to the next square, in reading order, where the selected boat would deliver.
 pub fn App.seek_delivery(edit self) {
   boat = @game.boats[@boat]
-  berths =
-    @shown_game().destinations(@boat).filter(square => fleet.is_berth(square, boat.bound_for))
+  berths = @scene().destinations(@boat).filter(square => fleet.is_berth(square, boat.bound_for))
   next = berths.first_where(square => square > @cursor) else berths.first()
   if next is some(square) {
     @cursor = square

@@ -56,14 +56,14 @@ pub fn App.close_forecast(edit self) {
   (@boat, @cursor, @notice) = forecast.left_off
 }
 
-// Returns the game whose tide and boats are on the screen. Take the hands from `game` instead.
-pub fn App.shown_game(self) -> Game {
-  forecast = @forecast else return @game
-  lookahead.game_after(@game, forecast.answer, forecast.next)
+// Returns the water and the boats to draw. All else on the screen comes from `game`, the real one.
+pub fn App.scene(self) -> Scene {
+  forecast = @forecast else return Scene(@game)
+  Scene(lookahead.game_after(@game, forecast.answer, forecast.next))
 }
 
 // Returns the squares that the selected boat could sail to in the forecast, which are none until
 // the player's next card is added.
 pub fn App.forecast_destinations(self) -> List<Square> {
-  if @forecast is none { [] } else { @shown_game().destinations(@boat) }
+  if @forecast is none { [] } else { @scene().destinations(@boat) }
 }

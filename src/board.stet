@@ -4,8 +4,8 @@ import extra/tui { Color, Frame, Style }
 import ./app { App }
 import ./chart { Square }
 import ./fleet { Boat, BoatId, Side }
-import ./game as rules { Game }
 import ./marks
+import ./scene { Scene }
 
 const cell_width = 5
 const cell_height = 2
@@ -62,12 +62,12 @@ fn highlight_style(palette: ColorSupport, depth: Int) -> Style {
   Style { color: :numbered(234), background: highlight_color(depth) }
 }
 
-fn ground_cell(app: App, game: Game, square: Square, palette: ColorSupport) -> Cell {
+fn ground_cell(app: App, scene: Scene, square: Square, palette: ColorSupport) -> Cell {
   if chart.pier_at(square) is some(pier) {
-    is_target = app.is_players_turn() and game.boats[app.boat].bound_for == pier
+    is_target = app.is_players_turn() and scene.boat(app.boat).bound_for == pier
     return Cell {
       top: if is_target { "»{pier.letter}«" } else { "═{pier.letter}═" },
-      bottom: "■→{game.waiting_cargo(pier).letter}",
+      bottom: "■→{app.game.waiting_cargo(pier).letter}",
       edge: "║",
       style: if is_target { Style { ..pier_style, background: target_color } } else { pier_style },
     }
@@ -77,7 +77,7 @@ fn ground_cell(app: App, game: Game, square: Square, palette: ColorSupport) -> C
     return Cell { top: "♣ ♣", bottom: " ♣ ", style: land_style(palette) }
   }
 
-  depth = game.depth(square)
+  depth = scene.depth(square)
   if depth == 0 {
     return Cell { top: "░░░", bottom: "░░░", edge: "░", style: mud_style }
   }
@@ -112,11 +112,11 @@ fn outlined(cell: Cell, boat: Boat, square: Square) -> Cell {
 
 // A boat's hull has the depth that it needs, and its sail has the pier that it's bound for. A ! or
 // a ? takes the place of the mast.
-fn boat_cell(app: App, game: Game, id: BoatId) -> Cell {
-  boat = game.boats[id]
+fn boat_cell(app: App, scene: Scene, id: BoatId) -> Cell {
+  boat = scene.boat(id)
   (sail, mast) = if boat.stranded_turns > 0 {
     ("×", "×")
-  } else if game.is_afloat(id) {
+  } else if scene.is_afloat(id) {
     ("◢", "▌")
   } else {
     (" ", "×")
@@ -154,15 +154,15 @@ fn put_edges(edit frame: Frame, square: Square, corners: [Str; 4], style: Style)
 
 pub fn draw(app: App, palette: ColorSupport) -> Frame {
   var frame = Frame.new((width, height))
-  game = app.shown_game()
+  scene = app.scene()
   (highlights, outlines) = (app.highlights(), app.forecast_destinations())
   route = app.game.route(app.boat, app.cursor) else []
   for square in 0..chart.square_count {
-    var cell = ground_cell(app, game, square, palette)
+    var cell = ground_cell(app, scene, square, palette)
     if highlights.has(square) {
       cell = highlighted(cell, app, square, route.has(square), palette)
     } else if outlines.has(square) {
-      cell = outlined(cell, game.boats[app.boat], square)
+      cell = outlined(cell, scene.boat(app.boat), square)
     }
 
     put_middle(edit frame, square, cell)
@@ -177,7 +177,7 @@ pub fn draw(app: App, palette: ColorSupport) -> Frame {
   }
 
   for id in 0..fleet.boat_count {
-    put_middle(edit frame, app.position(id), boat_cell(app, game, id))
+    put_middle(edit frame, app.position(id), boat_cell(app, scene, id))
   }
 
   frame

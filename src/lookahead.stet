@@ -19,7 +19,8 @@ pub fn is_possible(game: Game) -> Bool {
 // Returns the game as it would be if the player ended their turn and the master played `answer`.
 // With `next`, the master's turn passes too, and the player plays that card. No boat moves.
 //
-// The turns really end on this copy, so its hands have cards that nobody has seen. Never show them.
+// The turns really end on this copy, so its hands have cards that nobody has seen. Only draw it
+// through a Scene, which hides them.
 pub fn game_after(game: Game, answer: Slot, next: Slot?) -> Game {
   require is_possible(game) and next != game.slot
   claim never panics

@@ -6,6 +6,7 @@ import ./board
 import ./fleet { BoatId, Side }
 import ./game as rules { Game }
 import ./marks { Mark }
+import ./scene { Scene }
 import ./wind { Tide }
 
 pub const width = 80
@@ -38,10 +39,10 @@ pub fn draw(app: App, palette: ColorSupport) -> Frame {
 
   frame.put_frame(0, 1, board.draw(app, palette))
   draw_hand(edit frame, app)
-  shown = app.shown_game()
-  draw_tide(edit frame, shown)
-  draw_side(edit frame, app, shown, :player, 4)
-  draw_side(edit frame, app, shown, :master, 9)
+  scene = app.scene()
+  draw_tide(edit frame, scene)
+  draw_side(edit frame, app, scene, :player, 4)
+  draw_side(edit frame, app, scene, :master, 9)
   draw_masters_hand(edit frame, app)
 
   frame.put(sidebar_column, log_row - 1, "Log", heading)
@@ -119,22 +120,22 @@ fn draw_masters_hand(edit frame: Frame, app: App) {
 
 // The wind that's blowing is in brackets. Before a card is played, the one that it will push out is
 // dim.
-fn draw_tide(edit frame: Frame, game: Game) {
+fn draw_tide(edit frame: Frame, scene: Scene) {
   frame.put(sidebar_column, 0, "Tide", heading)
   frame.append("  oldest first", muted)
-  frame.put(sidebar_column, 1, if game.played.is_empty() { " calm" } else { "" }, plain)
-  latest = game.played.last_items(3)
+  frame.put(sidebar_column, 1, if scene.played().is_empty() { " calm" } else { "" }, plain)
+  latest = scene.played().last_items(3)
   for at, card in latest {
-    if at == latest.size - 1 and game.wind() is not none {
+    if at == latest.size - 1 and scene.wind() is not none {
       frame.append(" [{card.arrows()}]", chosen)
     } else {
       frame.append(" {card.arrows()} ", Style {
-        dim: at == 0 and latest.size == 3 and game.wind() is none,
+        dim: at == 0 and latest.size == 3 and scene.wind() is none,
       })
     }
   }
 
-  frame.put(sidebar_column + 1, 2, flood(game.tide()), plain)
+  frame.put(sidebar_column + 1, 2, flood(scene.tide()), plain)
 }
 
 fn flood(tide: Tide) -> Text {
@@ -147,20 +148,20 @@ fn flood(tide: Tide) -> Text {
   }
 }
 
-fn draw_side(edit frame: Frame, app: App, game: Game, side: Side, top: Int) {
+fn draw_side(edit frame: Frame, app: App, scene: Scene, side: Side, top: Int) {
   name = if side is :player { " You" } else { " Harbor master" }
   frame.put(
     sidebar_column,
     top,
-    name.pad_end(19) + "{game.score(side)} ".pad_start(5),
+    name.pad_end(19) + "{app.game.score(side)} ".pad_start(5),
     board.side_style(side),
   )
   for at, id in fleet.boats_of(side) {
-    boat = game.boats[id]
+    boat = scene.boat(id)
     is_selected = app.is_players_turn() and id == app.boat
     line = "{if is_selected { "▸" } else { " " }}{boat.kind.title.pad_end(6)} to {boat.bound_for.letter} "
     frame.put(sidebar_column, top + 1 + at, line, if is_selected { chosen } else { plain })
-    (state, style) = condition(game, id)
+    (state, style) = condition(scene, id)
     frame.append(state, style)
     if marks.on_boat(app, id) is some(mark) {
       frame.put(width - 1, top + 1 + at, mark.symbol(), mark_style(mark))
@@ -168,7 +169,7 @@ fn draw_side(edit frame: Frame, app: App, game: Game, side: Side, top: Int) {
   }
 
   // A boat hides its square's number, and its own row has no room for it.
-  depths = fleet.boats_of(side).map(id => game.depth(app.position(id)))
+  depths = fleet.boats_of(side).map(id => scene.depth(app.position(id)))
   frame.put(sidebar_column + 1, top + 4, "In depths ", muted)
   frame.append("{depths[0]}, {depths[1]} and {depths[2]}", plain)
 }
@@ -178,14 +179,14 @@ table mark_style(mark: Mark) -> Style {
   :stuck(_)     => mild_alarm
 }
 
-fn condition(game: Game, id: BoatId) -> (Text, Style) {
-  boat = game.boats[id]
+fn condition(scene: Scene, id: BoatId) -> (Text, Style) {
+  boat = scene.boat(id)
   if boat.stranded_turns > 0 { return ("stranded {boat.stranded_turns}", alarm) }
-  if not game.is_afloat(id) { return ("aground", alarm) }
+  if not scene.is_afloat(id) { return ("aground", alarm) }
   if boat.has_sailed { return ("sailed", muted) }
-  if game.is_hemmed_in(id) { return ("hemmed in", mild_alarm) }
-  passage = game.passage(id) else return ("", plain)
-  ("range {passage.range}", plain)
+  if scene.is_hemmed_in(id) { return ("hemmed in", mild_alarm) }
+  range = scene.range(id) else return ("", plain)
+  ("range {range}", plain)
 }
 
 fn advice(app: App) -> Text {
@@ -232,12 +233,12 @@ fn stuck_boat_advice(app: App) -> Text? {
 }
 
 fn forecast_advice(app: App, forecast: Forecast) -> Text {
-  game = app.shown_game()
-  boat = game.boats[app.boat]
+  scene = app.scene()
+  boat = scene.boat(app.boat)
   outlook = if forecast.next is none {
     answer = app.game.hand(:master)[forecast.answer]
     "If the master plays {answer.title()}. Press 1 to 4 to add your next card."
-  } else if game.refusal(app.boat, app.cursor) is some(reason) {
+  } else if scene.refusal(app.boat, app.cursor) is some(reason) {
     reason.message
   } else if fleet.is_berth(app.cursor, boat.bound_for) {
     "The {boat.kind.name} could deliver here for {boat.kind.points} points."
@@ -245,7 +246,7 @@ fn forecast_advice(app: App, forecast: Forecast) -> Text {
     "The {boat.kind.name} could {if app.cursor == boat.square { "stay" } else { "sail" }} here."
   }
 
-  "Depth {game.depth(app.cursor)}. {outlook}"
+  "Depth {scene.depth(app.cursor)}. {outlook}"
 }
 
 pub fn verdict(game: Game) -> Text {

@@ -38,10 +38,10 @@ test "with 16 colors every depth is legible, and no two kinds of square share a 
     // A forecast's ○ and ☆ count as water.
     for keys in ["", "1", "2\t", "3\t", "4\t", "f", "1", "f\t"] {
       _ = player.press(keys)
-      (game, destinations) = (player.app.shown_game(), player.app.highlights())
+      (scene, destinations) = (player.app.scene(), player.app.highlights())
       for square, (ink, background) in screen_checks.hues_of_squares(in_16_colors(player.look())) {
-        if game.boats.any(boat => boat.square == square) { continue }
-        depth = game.depth(square)
+        if [0, 1, 2, 3, 4, 5].any(id => scene.boat(id).square == square) { continue }
+        depth = scene.depth(square)
         kind = if chart.pier_at(square) is not none
             or chart.seabed(square) is not none and depth == 0 {
           "pier or mud"
