@@ -43,4 +43,5 @@
 - The rules always open on their first page, and Enter leaves them from either. Backing out of them,
   or of the question about quitting, returns to the page that I came from.
 - A game isn't saved, so q asks first once a turn has been played.
+- After the largest seed, n deals seed 0.
 - With 16 colors, destinations are green, other water is blue and land is black, whatever the depth.

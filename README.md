@@ -1,40 +1,37 @@
 # Harbor of Wind Tides
 
-A boat-moving contest for the terminal, in a lagoon where the wind makes the tide. You and a computer
-harbor master each carry cargo between six piers in three boats. The wind card that fills your sails
-also pushes the water out from under someone else.
+This is a boat-moving contest for the terminal, in a lagoon where the wind makes the tide. You and a
+computer harbor master each carry cargo between six piers in three boats. Every turn begins with a wind
+card, which fills your sails and also pushes the water out from under someone else. Deliveries earn
+points, and the higher score after 16 rounds wins.
+
+## Starting a game
+You need a terminal of at least 80 columns by 24 rows. Build the game, and then run it.
 
     stet build
-    tmp/main              # needs a terminal of at least 80 by 24
-    tmp/main --seed 7     # the same cards every time
+    tmp/main
 
-| Key | What it does |
-|-|-|
-| 1 to 4 | Select a wind card. The depths and the green destinations change at once, and your moves are kept if it allows them. Its number again takes them all back. |
-| Tab, Shift-Tab | Select a boat. |
-| Arrows or h j k l | Move the cursor. |
-| Enter or Space | Sail to the cursor. After the last boat, end the turn. In the master's turn, hurry it. |
-| s | Move the cursor to the selected boat's next ★. |
-| f | Show the forecast, or try the master's next card in it. |
-| u or Backspace | Take back a move, or the card. |
-| e | End the turn, and leave the other boats where they are. |
-| ?, q | Show the rules, or quit. Tab turns the page of rules. |
-| n | Once the game is over, deal the next seed. |
+That deals the cards at random. With a seed, as in `tmp/main --seed 10`, you get the same cards every
+time. If the terminal becomes too small, the game pauses, and only quitting works.
 
-Backspace also works where the terminal sends it as ^H. Esc and Tab together are always Shift-Tab. Esc
-followed at once by any other of these keys acts as Esc and then that key, and so does Alt with it.
-Esc together with Ctrl-C, or with a key that the game has no use for, does nothing.
+## Your first turn
+Start the game with `tmp/main --seed 10`.
 
-A boat hides the depth under it, so the sidebar gives those for each side's skiff, cutter and barge.
-
-~~~ is the master's wake, where its boats sailed in its latest turn. It's hidden while you have a card
-selected, and is back if you take the card back.
-
-While the terminal is too small the game pauses, and only quitting works.
+1. It opens on the rules. Press **Enter** to leave them. You see a chart of the lagoon, with your four
+   wind cards below it, a line of advice below those, and a sidebar on the right. Your skiff, `\1/`, is
+   selected, and the sidebar says that its cargo is bound for pier A.
+2. Press **4** to select the card "Gale ↑↑↑". The water rises in the north, and mud appears in the
+   south. The squares that the skiff can reach turn green, and two of them, next to pier A, have a ★.
+3. Press **s** to move the cursor to the first ★. The arrow keys would get it there too. The advice
+   says "Depth 5. Enter delivers for 2 points."
+4. Press **Enter**. The skiff sails there, and the log says "Your skiff +2 at A". The skiff loads cargo
+   for pier D, and your cutter is selected next.
+5. You could sail the cutter and the barge in the same way. For now, press **e** to end your turn. The
+   master plays "Wind ←←" and sails its boats, and round 2 begins with you ahead by 2 to 0.
 
 ## Rules
-In each of 16 rounds you play one card and sail each of your boats, and then the master does. Both
-hands are face up. The higher score wins.
+In each of 16 rounds you play one card and sail each of your boats, and then the master does. Each side
+holds four cards, face up, and draws one in place of the card that it played when its turn ends.
 
 | Boat | Depth needed | Speed | Points for a delivery |
 |-|-|-|-|
@@ -46,31 +43,53 @@ hands are face up. The higher score wins.
   wind and 3 for a gale.
 - **Sailing.** A boat's range is its speed plus that force. A step in any of eight directions costs
   1, or 2 diagonally against the wind. None goes straight into the wind, through another boat, or
-  through water that's too shallow. If a boat can reach no square but its own, its row says "hemmed in"
-  in place of its range, in a forecast too. Enter still keeps it where it is.
+  through water that's too shallow. A boat that can reach no square but its own is hemmed in, and
+  the sidebar says so in place of its range. Enter still keeps it where it is.
 - **Tide.** Each of the last three cards raises the water by its force at the shore that it points
   to, lowers it as much at the other, and slopes evenly in between. The sum is rounded to the nearest
   whole number, with halves away from zero, and added to the square's depth in a calm.
 - **Stranding.** A boat with too little water is aground, and can't move until the water is back. If
-  it runs aground as a gale is played, in the half that the gale blows away from, it also misses its
-  owner's next two turns. That's columns 1 to 5 for →→→, columns 7 to 11 for ←←←, rows 1 to 4 for ↓↓↓
-  and rows 6 to 9 for ↑↑↑, counting from the top left.
-- **Warnings.** Once you've selected a card, ! marks each destination where a gale in the master's hand
-  would strand the boat. It also marks each of your boats that one would strand where it stands, on
-  the chart and in the sidebar. Round 16 has no warnings, since you have no turn left to lose.
+  it runs aground as a gale is played, in the half that the gale blows away from, it's stranded too,
+  and misses its owner's next two turns. That half is columns 1 to 5 for →→→, columns 7 to 11 for ←←←,
+  rows 1 to 4 for ↓↓↓ and rows 6 to 9 for ↑↑↑, counting from the top left.
 - **Cargo.** A boat that stops on a square touching its pier delivers, and loads the cargo there.
+
+## Reading the chart
+A number is a square's depth, ░ is mud and ♣ is land. The piers are lettered A to F, and `■→D` on one
+means that the cargo waiting there is for pier D.
+
+Your boats are `\1/`, `\2/` and `\3/`, and the master's are `<1>`, `<2>` and `<3>`. The number is the
+depth that the boat needs, and the letter on its sail is the pier that it's bound for. A boat hides the
+depth under it, so the sidebar gives those for each side's skiff, cutter and barge.
+
+Once you've selected a card, the selected boat's destinations are green. A ★ is one where it would
+deliver, and larger dots show its route to the cursor. Two more marks tell you what the master's next
+card could do. They go on destinations, and on your boats where they stand, both on the chart and in
+the sidebar. Round 16 has neither, since you have no turn left to lose.
+
+- **The ! mark** means that a gale in the master's hand would strand the boat there.
+- **The ? mark** means that the boat could be stuck there next turn: the master holds a card after which
+  none of the three cards that you keep would leave it afloat. With the cursor on a ?, the advice names
+  the first such card in the master's hand. Where both marks apply you see !, and a boat that's aground
+  or stranded now shows no ?.
+
+Having no mark promises that one of your cards will keep the boat afloat and unstranded, and no more.
+It may still be hemmed in.
+
+The master's wake, `~~~`, shows where its boats sailed in its latest turn. It's hidden while you have a
+card selected, and is back if you take the card back.
 
 ## Changing your card
 Nothing is final until you end your turn, and only the card that you end it with is spent. Select
 another, and your moves are carried over to it, with their deliveries. Keeping a boat where it is with
-Enter is a move too. The advice says how many, as in "Moves kept: 2.", and the tide, the strandings, the
-marks, the forecast and the log are the new card's.
+Enter is a move too. The advice says how many were kept, as in "Moves kept: 2.", and the tide, the
+strandings, the marks and the log are the new card's.
 
 The rules still hold. The new card is played first, and then your moves are made again in order. One
 that it doesn't allow is dropped, and that boat is back where it began the turn. That happens if the
-square is now out of reach, too shallow or taken, or if the card grounds or strands the boat before it
-sails. No other order is tried. The advice names those boats: "Moves kept: 1. Not with this card:
-skiff, barge."
+square is now out of reach, too shallow or taken, or if the card grounds or strands the boat where it
+began, even if its move was to stay there. No other order is tried. The advice names those boats: "Moves
+kept: 1. Not with this card: skiff, barge."
 
 A dropped move is remembered, and comes back with a card that allows it, until it's forgotten:
 - Sailing that boat forgets its dropped move. The new one goes last.
@@ -81,8 +100,13 @@ A dropped move is remembered, and comes back with a card that allows it, until i
 
 ## Looking ahead
 Once you've selected a card, in any round but the last, **f** shows a forecast: the lagoon as it would
-be if you ended your turn now and the master played its first card. The chart, the tide and all six
-boats' rows follow the usual rules. The card that's being tried is in brackets in the master's hand.
+be if you ended your turn now, with the card that's selected, and the master played its first card. The
+chart, the tide and all six boats' rows follow the usual rules, so a row can say "hemmed in". The card
+that's being tried is in brackets in the master's hand.
+
+You can add your own next card too. Then ○ marks where the selected boat could sail, and ☆ where it
+would deliver. Every boat stays where it is in a forecast. The master's boats will really move, and so
+may block a ○ or clear the way.
 
 | Key in the forecast | What it does |
 |-|-|
@@ -93,19 +117,27 @@ boats' rows follow the usual rules. The card that's being tried is in brackets i
 | Esc, Enter or Space | Close it. Your card, moves, undo, boat and cursor are as you left them. |
 | ?, q | Show the rules, or quit. |
 
-With your next card added, ○ marks where the selected boat could sail, and ☆ where it would deliver.
-Every boat stays where it is in a forecast. The master's boats will really move, and so may block a ○
-or clear the way.
+## Keys
+| Key | What it does |
+|-|-|
+| 1 to 4 | Select a wind card. The depths and the green destinations change at once, and your moves are kept if it allows them. Its number again takes them all back. |
+| Tab, Shift-Tab | Select a boat. |
+| Arrows or h j k l | Move the cursor. |
+| Enter or Space | Sail to the cursor. After the last boat, end the turn. In the master's turn, hurry it. |
+| s | Move the cursor to the selected boat's next ★. |
+| f | Show the forecast. |
+| u or Backspace | Take back a move, or the card. |
+| e | End the turn, and leave the other boats where they are. |
+| ?, q | Show the rules, or quit. Tab turns the page of rules. |
+| n | Once the game is over, deal the next seed. |
 
-**The ? mark** saves trying every pair. On the ordinary chart it shows where a boat could be stuck next
-turn: the master holds a card after which none of the three cards that you keep would leave it afloat
-there. It goes wherever ! can, but ! comes first, and a boat that's aground or stranded now shows no ?.
-With the cursor on a ?, the advice names the first such card in the master's hand. Having no mark
-promises that one of your cards will keep the boat afloat and unstranded, and no more. It may still be
-hemmed in.
+Backspace also works where the terminal sends it as ^H. Esc and Tab together are always Shift-Tab. Esc
+followed at once by any other of these keys acts as Esc and then that key, and so does Alt with it.
+Esc together with Ctrl-C, or with a key that the game has no use for, does nothing. Ctrl-C by itself
+ends the program.
 
 ## What's proved
-These hold for both sides alike.
+`stet prove` shows that the following hold in every game. The first of them hold for both sides alike.
 - **Sailing.** A move is accepted just when the sailing rule allows it, under the latest card and the
   present depths. Each such move has a route that keeps the rule at every step, and no move that has
   one is out of reach. A refused move changes nothing, no boat sails twice in a turn, and two boats
@@ -142,7 +174,7 @@ These are about what the game works out for you. Drawing it is only tested.
 - **The ! mark.** Before round 16, once you've selected a card, a boat or a destination gets ! just
   when a gale in the master's hand would strand the boat there. A boat with no ! may still run aground.
   There's no ! in round 16, or in a forecast.
-- **The ? mark** follows the rule in "Looking ahead", and names the first such card. If you end your
+- **The ? mark** follows the rule in "Reading the chart", and names the first such card. If you end your
   turn before round 16 with a boat afloat, unstranded and with no ! or ?, then whatever the master
   does, a card that you kept leaves it afloat and unstranded. Shallows, other boats or the wind may
   still leave it hemmed in.
@@ -169,11 +201,13 @@ These are about what the game works out for you. Drawing it is only tested.
   only tested.
 
 ## What's only tested
+`stet test --scripts` runs the tests, which try some games and not all.
+
 No proof reaches the screen or the keys. Tests compare each square, the sidebar, the hand and the advice
 with the game, at every step of whole games, for every pair of cards in their forecasts, and after
 random keys. Random turns are compared with a plain model of the remembered moves. Others cover each
 key, in each of its forms and straight after Esc, that none of them acts for the master or while the
 terminal is too small, that a stranding goes when its card is taken back, the log, the verdict and its
-box, the pages of rules, the chart in 16 colors, and that the master beats a careless player. Nothing is
-proved about how well it plays before its last turn. A script plays a whole game through the built
-program.
+box, the pages of rules, the chart in 16 colors, the first turn above, and that the master beats a
+careless player. Nothing is proved about how well it plays before its last turn. A script plays a whole
+game through the built program.

@@ -6,7 +6,7 @@ import ../screen_checks
 import ../view { card_pause }
 import ./keyboard { game_keys, shift_tab, steering }
 import ./playing { Player }
-import ./reading { drawn_on, place, sidebar }
+import ./reading { drawn_on, marked, place, sidebar }
 
 // Returns what a terminal with 16 colors makes of a frame.
 fn in_16_colors(frame: Frame) -> Frame {
@@ -165,4 +165,20 @@ test "whatever keys are pressed, the screen is true" (seed: u64, choices: List<u
       screen_checks.expect_true_screen(frame, player.app)
     }
   }
+}
+
+test "README.md's first turn runs as shown" {
+  var player = Player.new(10)
+  expect sidebar(player.checked(""), 5) == "▸Skiff to A"
+  gale = player.checked("4")
+  expect gale.contains("┃ Gale ↑↑↑  ┃") and marked(gale, "★") == [place(2, 2), place(4, 2)]
+  expect player.advice("s") == "Depth 5. Enter delivers for 2 points."
+
+  delivered = player.checked("\r")
+  expect delivered.contains("Your skiff +2 at A") and sidebar(delivered, 5) == "Skiff to D sailed"
+  expect sidebar(delivered, 6).starts_with("▸Cutter")
+
+  next = player.checked("e\r")
+  expect next.contains("Master plays Wind ←←") and next.contains("Round 2 of")
+  expect (sidebar(next, 4), sidebar(next, 9)) == ("You 2", "Harbor master 0")
 }
